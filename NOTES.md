@@ -1,0 +1,31 @@
+# Notes
+
+## Open questions
+The brief leaves these open. Each has the answer that the app gives today.
+- **Does a manager get a say?** Yes: one response, like any other member.
+- **What about someone who has left?** Their response keeps counting after their account is disabled. Otherwise a manager could move the list by disabling critics. Responses don't expire.
+- **Who is a member?** Anyone who confirms an email address, until a manager makes the club invitation only. While it's open, one person with two addresses can respond twice.
+- **What if a feature goes away?** A manager retires it. Responses that rated it stay as they are and keep counting, and its score stays on show below the list.
+
+## Rules that always hold
+Who may see and do what:
+- A visitor sees the club's name, and can sign in or join. Nothing else.
+- A member sees the repair list, the chart and each feature's totals. They can save, replace and withdraw their own response.
+- A manager can also list features, post news of repairs, name the club, and look after accounts.
+- Nobody is shown whose a rating is, or who has responded, and that includes managers. Totals are live, so in a very small group they can still give an answer away.
+
+Responses:
+- A response counts only if it spends exactly twenty points.
+- Points go only on features that the member rated, and no feature is rated twice.
+- A member has at most one response. Saving a new one replaces the old one completely.
+- Nobody can add, change or remove someone else's response. Nor can a manager.
+- A new response rates only features that are listed and not retired.
+- A feature that someone has rated can't be renamed or deleted, since that would change what they said.
+
+The repair list:
+- A feature's score is each member's points for it, times how far their rating falls short of 5, added up.
+- A higher score is always higher on the list, and equal scores share a place.
+- Complaints that nobody spent a point on add nothing to a score.
+
+## Other rules
+- Ratings are whole numbers from 1 to 5. A rated feature may get no points, or all twenty.
