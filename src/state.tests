@@ -11,16 +11,16 @@ fn is_allowed(user_id: Str, role: Int = 0, make_edit: fn(edit State)) -> Bool {
   tx.broken_rule is none  // It's an Error, whose text() is the rule's message, or else its name.
 }
 
-test "only staff can set someone else's name" {
+test "only a manager can set someone else's name" {
   expect is_allowed("ann", current => current.names.put("ann", "Ann"))
   expect not is_allowed("bo", current => current.names.put("ann", "Ann"))
-  expect is_allowed("bo", Role.staff.rank(), current => current.names.put("ann", "Ann"))
+  expect is_allowed("bo", Role.manager.rank(), current => current.names.put("ann", "Ann"))
 }
 
 test "only a manager can change the features" {
   sauna = Feature { name: "Sauna" }
   id = each("showers", "new")
-  expect is_allowed("meg", Role.staff.rank(), current => current.features.put(id, sauna))
+  expect is_allowed("meg", Role.manager.rank(), current => current.features.put(id, sauna))
   expect not is_allowed("ann", current => current.features.put(id, sauna))
   expect not is_allowed("ann", current => current.features.remove("showers"))
 }

@@ -1,15 +1,12 @@
 // Where a manager lists what members are asked about.
 import ../../src/features
-import ./layout { Field, Layout }
+import ./layout { Field, Shell }
 
-view FeaturesScreen() at "/" in Layout {
+view FeaturesScreen() at "/" in Shell {
   live listed = await Server.features.list()
 
   <title>"Features"</title>
-  <header>
-    <h1>"Features"</h1>
-    <button on.click={Server.sign_out("/")}>"Sign out"</button>
-  </header>
+  <h1>"Features"</h1>
   <ul class="list">
     for feature in @listed { <li class="feature-name">{feature.wording.name}</li> }
   </ul>
