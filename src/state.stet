@@ -2,8 +2,10 @@
 // synced to a log on disk before the reply is sent.
 import unicode
 import server/members
+import server/private_rows { Private }
 import server/saved_state
 import server/store
+import ./response { Response }
 import ./roles { Role }
 
 // A form shows the message that follows each `where`.
@@ -15,7 +17,8 @@ pub type FeatureName = Text
 
 pub type Description = Text where it.char_count() <= 140, "Keep this to 140 characters."
 
-pub data Feature { name: FeatureName, description: Description = "" }
+// A retired feature is no longer asked about, but what was said of it stays.
+pub data Feature { name: FeatureName, description: Description = "", is_retired: Bool = false }
 
 pub data FeatureIndexes { name: store.Index<Text> }
 
@@ -25,14 +28,37 @@ pub FeatureIndexes is store.Indexes<Text, Feature> {
   }
 }
 
+// `rated` has the ids of the features that a response rates.
+pub data ResponseIndexes { rated: store.Index<Text> }
+
+pub ResponseIndexes is store.Indexes<Text, Private<Response>> {
+  fn add_keys(edit self, _member_id: Text, stored: Private<Response>) {
+    for answer in stored.read_for_index(@rated).answers { @rated.add(answer.feature_id) }
+  }
+}
+
 pub type State {
   // By user id. Show these to others, and not email addresses.
   pub names: store.Table<Text, UserName> = store.Table(),
   // by id
+
+  // By id.
   pub features: store.Table<Text, Feature, store.InMemory, FeatureIndexes> = store.Table(),
+
+  // By user id, so a member can't have two.
+  pub responses: store.Table<Text, Private<Response>, store.InMemory, ResponseIndexes> =
+    store.Table(),
 }
 
 pub State is store.Tables
+
+pub fn State.is_rated(self, feature_id: Str) -> Bool {
+  @responses.count_by(it => it.rated, feature_id) > 0
+}
+
+pub fn State.is_asked_about(self, feature_id: Str) -> Bool {
+  @features.get(feature_id) is some(feature) and not feature.is_retired
+}
 
 pub const database = saved_state.Database<State>.new()
 
@@ -55,13 +81,38 @@ pub State is saved_state.Stored {
   // nothing is saved.
   fn rules(before: State, after: State, edit tx: saved_state.Tx) {
     // A new table won't compile until it's listed here. Give it a rule, or write `name: _`.
-    State { names, features } = after
+    State { names, features, responses } = after
     is_manager = tx.role >= Role.manager.rank()
 
     only_own_name = names.all_changes(before.names, (member_id, _, _) => member_id == tx.user_id)
     tx.guard_rule("only a manager can set someone else's name", only_own_name or is_manager)
 
     same_features = features.all_changes(before.features, (_, _, _) => false)
-    tx.guard_rule("only a manager can change the features", is_manager or same_features)
+    kept_features =
+      tx.keeps_rule("only a manager can change the features", is_manager or same_features)
+    proved require kept_features
+
+    only_own = responses.all_changes(before.responses, (member_id, _, stored) => {
+      member_id == tx.user_id and (stored is none or stored?.owner == member_id)
+    })
+
+    kept_own = tx.keeps_rule("nobody can change someone else's response", only_own)
+    proved require kept_own
+
+    only_listed = responses.all_changes(before.responses, (_, _, stored) => {
+      row = stored else return true
+      response = row.read(private_rows.read_as(row.owner)) else return false
+      response.answers.all(answer => after.is_asked_about(answer.feature_id))
+    })
+
+    kept_listed = tx.keeps_rule("a new response rates only current features", only_listed)
+    proved require kept_listed
+
+    same_meaning = features.all_changes(before.features, (id, old_feature, new_feature) => {
+      old_feature is none or old_feature?.name == new_feature?.name or not after.is_rated(id)
+    })
+
+    kept_meaning = tx.keeps_rule("a rated feature isn't renamed or deleted", same_meaning)
+    proved require kept_meaning
   }
 }

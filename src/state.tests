@@ -1,10 +1,23 @@
 // These tests break each rule in `State.rules` on purpose. The mutations never do, so nothing else
 // would notice if a rule were weakened or removed.
 
-// Returns whether the rules let `user_id` make this edit, starting from a club that has showers.
+import ./response { Answer }
+
+fn all_on(feature_id: Str, owner: Str) -> Private<Response> {
+  answer = Answer { feature_id, rating: 2, points: 20 }
+  Private(owner, Response { answers: [answer], saved_at: Moment.epoch() })
+}
+
+const manager = Role.manager.rank()
+
+// Returns whether the rules let `user_id` make this edit. Ann has rated the showers, nobody has
+// rated the parking, and the pool is retired.
 fn is_allowed(user_id: Str, role: Int = 0, make_edit: fn(edit State)) -> Bool {
   var before = State {}
   before.features.insert("showers", Feature { name: "Showers" })
+  before.features.insert("parking", Feature { name: "Parking" })
+  before.features.insert("pool", Feature { name: "Pool", is_retired: true })
+  before.responses.insert("ann", all_on("showers", "ann"))
   var after = copy before, tx = saved_state.fake_tx(user_id, Moment.epoch(), role)
   make_edit(edit after)
   saved_state.run_rules(before, after, edit tx)
@@ -14,13 +27,39 @@ fn is_allowed(user_id: Str, role: Int = 0, make_edit: fn(edit State)) -> Bool {
 test "only a manager can set someone else's name" {
   expect is_allowed("ann", current => current.names.put("ann", "Ann"))
   expect not is_allowed("bo", current => current.names.put("ann", "Ann"))
-  expect is_allowed("bo", Role.manager.rank(), current => current.names.put("ann", "Ann"))
+  expect is_allowed("bo", manager, current => current.names.put("ann", "Ann"))
 }
 
 test "only a manager can change the features" {
   sauna = Feature { name: "Sauna" }
-  id = each("showers", "new")
-  expect is_allowed("meg", Role.manager.rank(), current => current.features.put(id, sauna))
+  id = each("parking", "new")
+  expect is_allowed("meg", manager, current => current.features.put(id, sauna))
   expect not is_allowed("ann", current => current.features.put(id, sauna))
-  expect not is_allowed("ann", current => current.features.remove("showers"))
+  expect not is_allowed("ann", current => current.features.remove("parking"))
+}
+
+test "nobody can change someone else's response" {
+  expect is_allowed("ann", current => current.responses.put("ann", all_on("parking", "ann")))
+  expect is_allowed("ann", current => current.responses.remove("ann"))
+  expect not is_allowed("meg", manager, current => current.responses.remove("ann"))
+
+  (key, owner) =
+    each(("ann", "ann"), ("ann", "meg"), ("meg", "ann"), ("bo", "bo"), ("spare", "meg"))
+  expect not is_allowed(
+    "meg",
+    manager,
+    current => current.responses.put(key, all_on("parking", owner)),
+  )
+}
+
+test "a new response rates only current features" {
+  response = all_on(each("pool", "no-such-feature"), "bo")
+  expect not is_allowed("bo", current => current.responses.put("bo", response))
+}
+
+test "a rated feature isn't renamed or deleted, but can be retired" {
+  (renamed, retired) = (Feature { name: "Towels" }, Feature { name: "Showers", is_retired: true })
+  expect not is_allowed("meg", manager, current => current.features.remove("showers"))
+  expect not is_allowed("meg", manager, current => current.features.put("showers", renamed))
+  expect is_allowed("meg", manager, current => current.features.put("showers", retired))
 }

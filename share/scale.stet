@@ -1,0 +1,7 @@
+// The two scales that members answer on.
+
+pub const budget = 20
+pub const top_mark = 5
+
+pub type Rating = Int where 1 <= it <= top_mark, "Choose a rating from 1 to 5."
+pub type Points = Int where 0 <= it <= budget, "Give from 0 to 20 points."
