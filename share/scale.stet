@@ -5,3 +5,13 @@ pub const top_mark = 5
 
 pub type Rating = Int where 1 <= it <= top_mark, "Choose a rating from 1 to 5."
 pub type Points = Int where 0 <= it <= budget, "Give from 0 to 20 points."
+
+pub const ratings: List<Rating> = [1, 2, 3, 4, 5]
+
+pub table rating_word(rating: Rating) -> Str {
+  1    => "Awful"
+  2    => "Poor"
+  3    => "Okay"
+  4    => "Good"
+  else => "Great"
+}

@@ -2,6 +2,22 @@
 
 @palette { color: #17607a; gray: warm }
 
+:root {
+  --radius: 0.75rem;
+  --coin: #f0a71d;
+  --rating-1: light-dark(#b92d2b, #f4807a);
+  --rating-2: light-dark(#b4530f, #f5a261);
+  --rating-3: light-dark(#85690a, #e5c75a);
+  --rating-4: light-dark(#4a7a21, #a3d06f);
+  --rating-5: light-dark(#16784f, #5fd0a0);
+}
+
+.rating-1 { --tone: var(--rating-1) }
+.rating-2 { --tone: var(--rating-2) }
+.rating-3 { --tone: var(--rating-3) }
+.rating-4 { --tone: var(--rating-4) }
+.rating-5 { --tone: var(--rating-5) }
+
 .account { flex-wrap: nowrap }
 .account a { text-decoration: none }
 .short-form { max-width: 32rem }

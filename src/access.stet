@@ -1,6 +1,15 @@
 // Who may see and do what. An export that takes `Staff` is already closed to all but managers.
 import server/backend { User }
+import server/private_rows
+import ./response { Response }
 import ./state { Feature, State }
 
 // Every member may see every feature. They come with their ids.
 pub fn features(db: State, _user: User) -> List<(Text, Feature)> { db.features.all().to_list() }
+
+pub fn own_response(db: State, user: User) -> Response? {
+  claim if result is not none { db.responses.row(user.id)?.owner == user.id }
+
+  stored = try db.responses.get(user.id)
+  stored.read(private_rows.read_as(user.id))
+}

@@ -4,12 +4,13 @@ import server/two_worlds
 import ./account { joined, signed_in }
 import ./main { play }
 import ./people { invited }
+import ./responses { open_gym, respond }
 
 // This fails if a member can see or change what's another's, or use what's only for managers. It
 // finds each export by itself.
 test "each route keeps users apart" with scenarios {
   set_time_limit(5m)
-  access_test.run(play, set_up_users, [
+  access_test.run(play_in_gym, set_up_users, [
     :shared("/_calls/account/join"),
     :shared("/_calls/reset/*"),
     :shared("/_calls/features/list"),
@@ -21,13 +22,22 @@ test "each route keeps users apart" with scenarios {
 test "only a manager can tell what a member's email address is" with scenarios {
   set_time_limit(5m)
   two_worlds.run(play, worlds => {
-    (meg, (bo, _)) = (signed_in("meg"), invited("bo"))
+    (meg, (bo, _)) = (open_gym(), invited("bo"))
     _ = worlds.secretly_either(
       owner: meg,
       outsiders: [bo, anonymous()],
       () => meg.post_call(Server.people.invite("Ann", "ann@example.com", :member)),
       () => meg.post_call(Server.people.invite("Ann", "amy@example.com", :member)),
     )
+
+    respond(bo, [("Showers", 1, 20)])
+  })
+}
+
+fn play_in_gym(scene: fn()) {
+  play(() => {
+    _ = open_gym()
+    scene()
   })
 }
 
@@ -37,6 +47,7 @@ fn set_up_users(name: Str) -> Customer {
   (user, signed_out, meg) = (joined(name), joined("old-{name}"), signed_in("meg"))
   expect signed_out.post("/_calls/sign_out", "").status() == 204
   (leaver, leaver_id) = invited("left-{name}", :manager)
+  respond(user, [("Showers", if name == access_test.names[0] { 1 } else { 4 }, 20)])
   Customer {
     people: [user],
     staff: [copy meg],

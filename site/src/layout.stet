@@ -1,5 +1,6 @@
 // What the screens share.
 import avatar { Avatar }
+import drafts
 import icons { Icon }
 import router
 import widgets/dialog
@@ -37,6 +38,9 @@ pub view Shell(children: view()) in Layout {
     <header>
       <a class="brand" href="/"><Icon name={icons.wrench}/>"What to Fix First"</a>
       <nav>
+        <a href="/respond" aria-current={if @section == "respond" { "page" }}>
+          <Icon name={icons.coins}/>"Your response"
+        </a>
         if @me.is_manager {
           <a href="/" aria-current={if @section == "" { "page" }}>
             <Icon name={icons.dumbbell}/>"Features"
@@ -51,7 +55,10 @@ pub view Shell(children: view()) in Layout {
         <button class="ghost small" on.click={Server.sign_out("/")}>"Sign out"</button>
       </div>
     </header>
-    <main class="flow">children()</main>
+    <main class="flow">
+      children()
+      <drafts.UnsavedDrafts/>
+    </main>
   </div>
 }
 

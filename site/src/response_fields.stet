@@ -1,0 +1,95 @@
+// The parts of the response form.
+import editing { Draft }
+import icons { Icon }
+import ../../share/scale { Points, budget, rating_word, ratings }
+import ../../src/features { Feature }
+import ../../src/sheet { Line }
+
+// One feature's rating and points. `left` is how many points the member hasn't spent.
+pub view LineFields(edit line: Draft<Line>, feature: Feature?, left: Int) {
+  live name = @line.name.text()
+  live is_rated = @line.rating.value() is not none
+  live points = Int(@line.points.value() else 0)
+
+  fn add_points(count: Int) {
+    if Points.of(@points + count) is some(total) { @line.points.set(total) }
+  }
+
+  fn clear() {
+    @line.rating.set(none)
+    @line.points.set(0)
+  }
+
+  <li class="line" class.rated={@is_rated}>
+    <div class="line-title">
+      <strong>{@name}</strong>
+      <small class="muted">{feature?.wording.description else ""}</small>
+      if @points > 0 and not @is_rated {
+        <small class="danger">"Rate this to give it points."</small>
+      }
+    </div>
+    <div class="ratings" role="radiogroup" aria-label="Your rating of {@name}">
+      <label class="unused">
+        <input
+          type="radio"
+          aria-label="{@name}: don't use"
+          checked={not @is_rated}
+          on.change={clear()}
+        />
+        "Don't use"
+      </label>
+      for rating in ratings {
+        <label class="rating-{rating}">
+          <input
+            type="radio"
+            aria-label="{@name}: {rating}, {rating_word(rating)}"
+            value={rating}
+            checked={edit @line.rating}
+          />
+          <b>"{rating}"</b>
+          {rating_word(rating)}
+        </label>
+      }
+    </div>
+    <div class="stepper" class.spent={@points > 0}>
+      <small class="muted">"Points"</small>
+      <button
+        type="button"
+        class="icon"
+        aria-label="Take a point from {@name}"
+        disabled={@points == 0}
+        on.click={add_points(-1)}
+      >
+        <Icon name={icons.minus}/>
+      </button>
+      <input inputmode="numeric" aria-label="Points for {@name}" value={edit @line.points}/>
+      <button
+        type="button"
+        class="icon"
+        aria-label="Give a point to {@name}"
+        disabled={not @is_rated or left <= 0}
+        on.click={add_points(1)}
+      >
+        <Icon name={icons.plus}/>
+      </button>
+    </div>
+  </li>
+}
+
+// The points that are left, as a row of coins.
+pub view Purse(left: Int) {
+  <div class="purse">
+    <strong role="status" class.danger={left < 0}>
+      if left > 0 {
+        "{left.with_noun("point", "points")} left to spend"
+      } else if left < 0 {
+        "{left.abs().with_noun("point", "points")} too many"
+      } else {
+        "All {budget} points spent"
+      }
+    </strong>
+    <div class="coins" aria-hidden="true">
+      for coin in 0..budget { <span class.unspent={coin < left}></span> }
+    </div>
+  </div>
+}

@@ -1,0 +1,95 @@
+// Where a member rates features and spends their points.
+import calls
+import drafts
+import editing { Draft }
+import router
+import widgets/dialog
+import widgets/relative_time { RelativeTime }
+import widgets/toasts
+import ../../share/scale { budget }
+import ../../src/features { Feature }
+import ../../src/responses { MyResponse }
+import ./layout { Shell }
+import ./response_fields { LineFields, Purse }
+
+view ResponseScreen() at "/respond" in Shell {
+  live mine = await Server.responses.mine()
+  live listed = await Server.features.list()
+
+  <title>"Your response"</title>
+  <header>
+    <hgroup>
+      <h1>"Your response"</h1>
+      <p>
+        "Rate what you use. Then share out {budget} points, with the most on what matters most to you."
+      </p>
+    </hgroup>
+    if @mine.saved_at is some(saved_at) { <SavedNote saved_at={saved_at}/> }
+  </header>
+  for line in @mine.retired if line.points > 0 {
+    <p class="alert warning">
+      "{line.name} has been retired. Your saved response still counts, but to save a new one you'll need to move the {line.points.with_noun("point", "points")} you gave it."
+    </p>
+  }
+  if @mine.sheet.lines.is_empty() {
+    <p class="empty">"There's nothing to rate yet. The manager lists the features first."</p>
+  } else {
+    <ResponseForm mine={@mine} listed={@listed}/>
+  }
+}
+
+view SavedNote(saved_at: Moment) {
+  live decision = calls.deciding_on(saved_at)
+
+  action withdraw() {
+    skip if running
+
+    detail = "Your ratings and points will be erased, and will no longer count."
+    if await dialog.confirm(
+      "Withdraw your response?",
+      detail,
+      accept: "Withdraw it",
+      is_destructive: true,
+    ) {
+      await Server.responses.withdraw(@decision.seen)
+    }
+  }
+
+  <div class="row">
+    <span class="status success">
+      <span>"Saved " <RelativeTime at={saved_at} is_past={true}/></span>
+    </span>
+    <button class="ghost small" on.click={withdraw()}>"Withdraw"</button>
+  </div>
+}
+
+view ResponseForm(mine: MyResponse, listed: List<Feature>) {
+  var draft = Draft.of(mine.sheet)
+  live left = budget - @draft.lines.sum(line => Int(line.points.value() else 0))
+
+  <form
+    class="response"
+    edits={edit @draft}
+    key={1}
+    on.submit={
+      await Server.responses.save(form)
+      toasts.show("Thank you. Your response is counted.", kind: :success)
+      router.push("/")
+    }
+  >
+    <drafts.Autosave name="response"/>
+    <ul class="lines">
+      for i, line in @draft.lines {
+        feature = listed.first_where(it => it.id == line.feature_id.text())
+        <LineFields line={edit @draft.lines[i]} feature={feature} left={@left}/>
+      }
+    </ul>
+    <p class="muted">
+      "Saving replaces your earlier response. Other people, including the manager, are only shown the totals."
+    </p>
+    <div class="save-bar">
+      <Purse left={@left}/>
+      <button class="primary" disabled={@left != 0}>"Save response"</button>
+    </div>
+  </form>
+}

@@ -1,0 +1,57 @@
+// A member's own response. No export here takes a member's id, so none can reach another's.
+import calls { Edit, Seen }
+import server/backend { Tx, User }
+import server/private_rows { Private }
+import ./access
+import ./response { Response }
+import ./sheet { Line, Sheet }
+import ./state { Feature, State }
+
+// `saved_at` is none until they've responded. `retired` is what their saved response says of
+// features that are no longer on the sheet.
+pub data MyResponse { sheet: Sheet, saved_at: Moment?, retired: List<Line> }
+
+fn line_for(feature_id: Str, feature: Feature, response: Response?) -> Line {
+  answer = response?.answer_for(feature_id)
+  Line { feature_id, name: feature.name, rating: answer?.rating, points: answer?.points else 0 }
+}
+
+export query mine(user: User, db: State) -> MyResponse {
+  saved = access.own_response(db, user)
+  var lines = List<Line>(), retired = List<Line>()
+  for (id, feature) in access.features(db, user) {
+    line = line_for(id, feature, saved)
+    if not feature.is_retired {
+      lines.push(line)
+    } else if line.rating is not none {
+      retired.push(line)
+    }
+  }
+
+  MyResponse { sheet: Sheet { lines }, saved_at: saved?.saved_at, retired }
+}
+
+// An Edit keeps a save that arrives late from undoing a newer one from another device.
+export mutation save(user: User, edit db: State, edit tx: Tx, change: Edit<Sheet>) -> Sheet {
+  replace_response(edit db, tx.user_id, change.over(mine(user, db).sheet), tx.now)
+  mine(user, db).sheet
+}
+
+fn replace_response(edit db: State, member_id: Str, sheet: Sheet, now: Moment) {
+  if sheet.lines.first_where(line => not is_current(db, line)) is some(gone) {
+    fail calls.invalid("{gone.name} is no longer on the list. Choose “Don't use” for it.")
+  }
+
+  db.responses.put(member_id, Private(member_id, sheet.to_response(now)))
+}
+
+fn is_current(db: State, line: Line) -> Bool {
+  line.rating is none
+    or (db.is_asked_about(line.feature_id) and db.features.get(line.feature_id)?.name == line.name)
+}
+
+export mutation withdraw(user: User, edit db: State, edit tx: Tx, saved_at: Seen<Moment>) {
+  saved = access.own_response(db, user) else return
+  saved_at.check_unchanged(saved.saved_at)
+  db.responses.remove(tx.user_id)
+}

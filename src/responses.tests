@@ -1,0 +1,166 @@
+import calls { ExportCall }
+import test_tabs { BrowserTab, css }
+import server/scenarios { TestClient, anonymous, wait }
+import ../share/scale { Points, Rating, rating_word }
+import ./account { joined, signed_in }
+import ./features { add_feature }
+import ./main { play }
+
+with scenarios
+
+// A feature's name, with a rating and points for it.
+pub type Mark = (Text, Rating, Points)
+
+// Lists four features, and returns the manager.
+pub fn open_gym() -> TestClient {
+  meg = signed_in("meg")
+  for name in ["Showers", "Parking", "Music", "Hours"] { _ = add_feature(meg, name) }
+  meg
+}
+
+// The call that the member's page would make to save just these marks.
+pub fn saving(member: TestClient, marks: [Mark]) -> ExportCall<Sheet> {
+  seen = member.send(Server.responses.mine()).sheet
+  lines = seen.lines.map(line => {
+    mark = marks.first_where(it => it.0 == line.name)
+    Line { ..line, rating: mark.map(it => it.1), points: mark.map(it => it.2) else 0 }
+  })
+
+  Server.responses.save(Edit.of(seen, Sheet { lines }))
+}
+
+pub fn respond(member: TestClient, marks: [Mark]) { _ = member.send(saving(member, marks)) }
+
+pub fn saved_marks(member: TestClient) -> List<Mark> {
+  saved = member.send(Server.responses.mine())
+  (saved.sheet.lines + saved.retired).filter_map(
+    line => some((line.name, try line.rating, line.points))
+  )
+}
+
+test "a new response replaces the old one completely, and nobody else's" {
+  play(() => {
+    (meg, ann) = (open_gym(), joined("ann"))
+    respond(ann, [("Showers", 1, 15), ("Parking", 2, 5)])
+    respond(meg, [("Showers", 5, 20)])
+    respond(ann, [("Music", 4, 20)])
+    expect saved_marks(ann) == [("Music", 4, 20)]
+    expect saved_marks(meg) == [("Showers", 5, 20)]
+  })
+}
+
+test "a response that's refused leaves the old one in place" {
+  play(() => {
+    (_, ann) = (open_gym(), joined("ann"))
+    respond(ann, [("Showers", 1, 20)])
+    expect respond(ann, [("Parking", 1, 20), ("Music", 1, 1)]) fails e
+      and e.message == "Spend exactly 20 points. You've spent 21."
+    expect saved_marks(ann) == [("Showers", 1, 20)]
+  })
+}
+
+test "a direct call can't rate a made-up feature, or come from a visitor" {
+  play(() => {
+    (_, ann) = (open_gym(), joined("ann"))
+    seen = ann.send(Server.responses.mine()).sheet
+    for feature_id in [Text("made-up"), seen.lines[0].feature_id] {
+      forged = Sheet { lines: [Line { feature_id, name: "Moat", rating: 1, points: 20 }] }
+      expect ann.send(Server.responses.save(Edit.of(seen, forged))) fails e
+        and e.message.starts_with("Moat is no longer on the list.")
+    }
+
+    expect anonymous().send(saving(ann, [("Showers", 1, 20)])) fails e and e.kind is :signed_out
+    expect saved_marks(ann).is_empty()
+  })
+}
+
+test "a save or a withdrawal that arrives late doesn't undo a newer response" {
+  play(() => {
+    (_, ann) = (open_gym(), joined("ann"))
+    respond(ann, [("Showers", 1, 20)])
+    late_save = saving(ann, [("Parking", 2, 20)])
+    first_saved_at = ann.send(Server.responses.mine()).saved_at else panic("she has responded")
+    wait(1m)
+    respond(ann, [("Music", 3, 20)])
+    expect ann.send(late_save) fails e and e.code == "changed_elsewhere"
+    expect ann.send(Server.responses.withdraw(Seen.of(first_saved_at))) fails e
+      and e.code == "changed_elsewhere"
+    expect saved_marks(ann) == [("Music", 3, 20)]
+  })
+}
+
+// ## Through the page
+
+pub fn fill_in(tab: BrowserTab, marks: [Mark]) {
+  for (name, rating, points) in marks {
+    tab.click("{name}: {rating}, {rating_word(rating)}")
+    tab.type("Points for {name}", "{points}")
+  }
+}
+
+test "the form counts the points, and saves only when they come to twenty" with test_tabs {
+  play(() => {
+    (_, ann) = (open_gym(), joined("ann"))
+    tab = ann.open_tab("/respond")
+    expect tab.is_visible("20 points left to spend") and tab.is_disabled("Give a point to Showers")
+    fill_in(tab, [("Showers", 2, 12), ("Music", 1, 0), ("Hours", 5, 9)])
+    expect tab.is_visible("1 point too many") and tab.is_disabled("Save response")
+
+    for _ in 0..2 { tab.click("Take a point from Hours") }
+    expect tab.is_visible("1 point left to spend") and tab.is_disabled("Save response")
+    expect tab.count(css(".coins .unspent")) == 1
+
+    tab.click("Give a point to Showers")
+    expect tab.is_visible("All 20 points spent") and tab.is_disabled("Give a point to Music")
+    tab.click("Save response")
+    expect saved_marks(ann) == [("Showers", 2, 13), ("Music", 1, 0), ("Hours", 5, 7)]
+  })
+}
+
+test "choosing Don't use gives a feature's points back, and drops its rating" with test_tabs {
+  play(() => {
+    (_, ann) = (open_gym(), joined("ann"))
+    respond(ann, [("Showers", 1, 14), ("Parking", 3, 6)])
+    tab = ann.open_tab("/respond")
+    expect tab.is_checked("Showers: 1, Awful") and tab.value("Points for Showers") == "14"
+    tab.click("Showers: don't use")
+    expect tab.is_visible("14 points left to spend") and not tab.is_checked("Showers: 1, Awful")
+    tab.type("Points for Parking", "20")
+    tab.click("Save response")
+    expect saved_marks(ann) == [("Parking", 3, 20)]
+  })
+}
+
+test "a half-finished response lasts through a reload, and isn't counted" with test_tabs {
+  play(() => {
+    (_, ann) = (open_gym(), joined("ann"))
+    tab = ann.open_tab("/respond")
+    fill_in(tab, [("Parking", 2, 8)])
+    tab.reload()
+    expect tab.is_checked("Parking: 2, Poor") and tab.is_visible("12 points left to spend")
+    expect saved_marks(ann).is_empty()
+  })
+}
+
+test "a member withdraws their response, and gets a blank form" with test_tabs {
+  play(() => {
+    (_, ann) = (open_gym(), joined("ann"))
+    respond(ann, [("Showers", 1, 20)])
+    tab = ann.open_tab("/respond")
+    tab.click("Withdraw")
+    tab.click("Withdraw it")
+    expect saved_marks(ann).is_empty() and tab.is_visible("20 points left to spend")
+  })
+}
+
+test "points that are typed for an unrated feature are pointed out, and refused" with test_tabs {
+  play(() => {
+    (_, ann) = (open_gym(), joined("ann"))
+    tab = ann.open_tab("/respond")
+    tab.type("Points for Music", "20")
+    expect tab.is_visible("Rate this to give it points.")
+    tab.click("Save response")
+    expect tab.is_visible("You've put points on Music without rating it. Rate it, or move them.")
+    expect saved_marks(ann).is_empty()
+  })
+}

@@ -1,0 +1,33 @@
+// A response as a member fills it in, and the check that decides whether it counts.
+import calls
+import ../share/scale { Points, Rating, budget }
+import ./response { Answer, Response, has_no_repeats }
+
+// `rating` is none for a feature that the member doesn't use. The name is here so that a rating
+// can't be saved for a feature that was renamed while the form was open.
+pub data Line { key feature_id: Text, name: Text, rating: Rating? = none, points: Points = 0 }
+
+pub data Sheet { lines: List<Line> }
+
+fn Line.answer(self) -> Answer? {
+  Answer { feature_id: @feature_id, rating: try @rating, points: @points }
+}
+
+// Returns the response that a sheet makes, or tells the member why it doesn't count.
+pub fn Sheet.to_response(self, now: Moment) -> Response {
+  if @lines.first_where(line => line.rating is none and line.points > 0) is some(unrated) {
+    fail calls.invalid(
+      "You've put points on {unrated.name} without rating it. Rate it, or move them."
+    )
+  }
+
+  answers = @lines.filter_map(line => line.answer())
+  if not has_no_repeats(answers) { fail calls.invalid("Rate each feature only once.") }
+
+  spent = answers.sum(answer => Int(answer.points))
+  if spent != budget {
+    fail calls.invalid("Spend exactly {budget} points. You've spent {spent}.")
+  }
+
+  Response { answers, saved_at: now }
+}
