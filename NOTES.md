@@ -29,3 +29,5 @@ The repair list:
 
 ## Other rules
 - Ratings are whole numbers from 1 to 5. A rated feature may get no points, or all twenty.
+- Features with equal scores are listed in the manager's order.
+- A feature is *important* if it has some points, and at least an even share of those on current features. It's *liked* if its plain average rating is at least 3.5. Those give its label: Real problem (important, not liked), Valued (both), Minor gripe (neither) or Doing fine (only liked). Labels don't affect the order.

@@ -12,5 +12,11 @@ pub fn has_no_repeats(answers: [Answer]) -> Bool {
 }
 
 pub fn Response.answer_for(self, feature_id: Str) -> Answer? {
+  // The tally and its claim both call this, so only these would notice a mistake in it.
+  claim if result is some(found) { @answers.has(found) and found.feature_id == feature_id }
+  claim if result is none {
+    every answer in @answers { answer.feature_id != feature_id }
+  }
+
   @answers.first_where(answer => answer.feature_id == feature_id)
 }
