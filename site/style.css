@@ -17,6 +17,15 @@
 .rating-3 { --tone: var(--rating-3) }
 .rating-4 { --tone: var(--rating-4) }
 .rating-5 { --tone: var(--rating-5) }
+.verdict-problem { --tone: var(--rating-1) }
+.verdict-gripe { --tone: var(--rating-3) }
+.verdict-valued { --tone: var(--rating-5) }
+.verdict-fine { --tone: var(--primary-text) }
+.verdict-unrated { --tone: var(--muted-foreground) }
+
+.verdict { background: color-mix(in srgb, var(--tone) 12%, var(--card)); color: var(--tone) }
+.bar { height: 0.5rem; border-radius: 1rem; background: var(--muted); print-color-adjust: exact }
+.bar div { height: 100%; border-radius: inherit; background: var(--tone); transition: width 0.4s }
 
 .account { flex-wrap: nowrap }
 .account a { text-decoration: none }

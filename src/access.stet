@@ -3,6 +3,7 @@ import server/backend { User }
 import server/private_rows
 import ./response { Response }
 import ./state { Feature, State }
+import ./tally { Tally }
 
 // Every member may see every feature. They come with their ids.
 pub fn features(db: State, _user: User) -> List<(Text, Feature)> { db.features.all().to_list() }
@@ -12,4 +13,14 @@ pub fn own_response(db: State, user: User) -> Response? {
 
   stored = try db.responses.get(user.id)
   stored.read(private_rows.read_as(user.id))
+}
+
+// Every member may see each feature's totals. This is the only way to other people's responses, and
+// nothing that it returns says whose they are.
+pub fn tallies(db: State, user: User) -> List<Tally> {
+  responses = db.responses.all().values().map(stored => {
+    copy (stored.read(private_rows.read_as(stored.owner)) else panic("its owner can read it"))
+  })
+
+  features(db, user).map(((id, _)) => tally.add_up(responses, id))
 }

@@ -4,7 +4,7 @@ import server/two_worlds
 import ./account { joined, signed_in }
 import ./main { play }
 import ./people { invited }
-import ./responses { open_gym, respond }
+import ./responses { open_gym, respond, saving }
 
 // This fails if a member can see or change what's another's, or use what's only for managers. It
 // finds each export by itself.
@@ -14,6 +14,7 @@ test "each route keeps users apart" with scenarios {
     :shared("/_calls/account/join"),
     :shared("/_calls/reset/*"),
     :shared("/_calls/features/list"),
+    :shared("/_calls/results/all"),
   ])
 }
 
@@ -31,6 +32,22 @@ test "only a manager can tell what a member's email address is" with scenarios {
     )
 
     respond(bo, [("Showers", 1, 20)])
+  })
+}
+
+test "neither a manager nor another member can tell whose a response is" with scenarios {
+  set_time_limit(5m)
+  two_worlds.run(play, worlds => {
+    (meg, ann, bo, cy) = (open_gym(), joined("ann"), joined("bo"), invited("cy").0)
+    complaint = saving(ann, [("Showers", 1, 20)])
+    _ = worlds.secretly_either(
+      owner: ann,
+      outsiders: [meg, cy, anonymous()],
+      () => ann.post_call(complaint),
+      () => bo.post_call(complaint),
+    )
+
+    for outsider in [meg, cy] { respond(outsider, [("Showers", 1, 20)]) }
   })
 }
 

@@ -9,10 +9,14 @@ pub type FeatureName = state.FeatureName
 pub type Description = state.Description
 
 pub data Wording { name: FeatureName, description: Description = "" }
-pub data Feature { key id: Text, wording: Wording }
+pub data Feature { key id: Text, wording: Wording, is_retired: Bool }
 
 fn shown(id: Str, saved: state.Feature) -> Feature {
-  Feature { id, wording: Wording { name: saved.name, description: saved.description } }
+  Feature {
+    id,
+    wording: Wording { name: saved.name, description: saved.description },
+    is_retired: saved.is_retired,
+  }
 }
 
 export query list(user: User, db: State) -> List<Feature> {

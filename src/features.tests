@@ -11,7 +11,7 @@ pub fn add_feature(manager: TestClient, name: FeatureName) -> Text {
 
 test "a manager lists features, but not the same one twice" with test_tabs {
   play(() => {
-    tab = signed_in("meg").open_tab("/")
+    tab = signed_in("meg").open_tab("/features")
     for name in ["Showers", " Parking ", "SHOWERS"] {
       tab.type("Name", name)
       tab.click("Add feature")

@@ -8,6 +8,7 @@ import ./features_screen
 import ./people_screen
 import ./reset_screens
 import ./response_screen
+import ./results_screen
 import ./sign_in { SignInForm }
 
 // The page's settings, which an ordinary app leaves as they are.

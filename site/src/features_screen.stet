@@ -2,7 +2,7 @@
 import ../../src/features
 import ./layout { Field, Shell }
 
-view FeaturesScreen() at "/" in Shell {
+view FeaturesScreen() at "/features" in Shell {
   live listed = await Server.features.list()
 
   <title>"Features"</title>

@@ -38,11 +38,14 @@ pub view Shell(children: view()) in Layout {
     <header>
       <a class="brand" href="/"><Icon name={icons.wrench}/>"What to Fix First"</a>
       <nav>
+        <a href="/" aria-current={if @section == "" { "page" }}>
+          <Icon name={icons.list_ordered}/>"Results"
+        </a>
         <a href="/respond" aria-current={if @section == "respond" { "page" }}>
           <Icon name={icons.coins}/>"Your response"
         </a>
         if @me.is_manager {
-          <a href="/" aria-current={if @section == "" { "page" }}>
+          <a href="/features" aria-current={if @section == "features" { "page" }}>
             <Icon name={icons.dumbbell}/>"Features"
           </a>
           <a href="/people" aria-current={if @section == "people" { "page" }}>

@@ -1,0 +1,32 @@
+// How the results are put into words.
+import ../../src/ranking { Verdict }
+import ../../src/tally { Tally }
+
+pub table verdict_label(verdict: Verdict) -> Str {
+  :problem => "Real problem"
+  :valued  => "Valued"
+  :gripe   => "Minor gripe"
+  :fine    => "Doing fine"
+  :unrated => "Not rated yet"
+}
+
+pub fn average_rating(tally: Tally) -> F64? {
+  if tally.raters == 0 { none } else { F64(tally.rating_total) / F64(tally.raters) }
+}
+
+pub fn summary(tally: Tally) -> Text {
+  average = average_rating(tally) else return "No ratings or points"
+  points = tally.points.with_noun("point", "points")
+  "{points} · rated {average.to_fixed(1)} by {tally.raters.with_noun("member", "members")}"
+}
+
+pub view VerdictBadge(verdict: Verdict) {
+  <span class="badge verdict verdict-{verdict.name}">{verdict_label(verdict)}</span>
+}
+
+// A bar that's as long as `value` is of `most`, in its surroundings' tone.
+pub view Bar(value: Int, most: Int) {
+  <div class="bar" aria-hidden="true">
+    <div style.width="{if most == 0 { 0 } else { 100 * value / most }}%"></div>
+  </div>
+}

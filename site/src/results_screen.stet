@@ -1,0 +1,97 @@
+// The first screen, which has the repair list.
+import icons { Icon }
+import ../../share/scale { budget, top_mark }
+import ../../src/account
+import ../../src/responses
+import ../../src/results { Entry, Retired }
+import ./figures { Bar, VerdictBadge, summary }
+import ./highlights { Highlights }
+import ./layout { Shell }
+
+view ResultsScreen() at "/" in Shell {
+  live found = await Server.results.all()
+  live mine = await Server.responses.mine()
+  live me = await Server.account.me()
+
+  <title>"Repair list"</title>
+  <header>
+    <hgroup>
+      <h1>"What to fix first"</h1>
+      <p>
+        "{@found.response_count.with_noun("response", "responses")} so far. Everyone gets {budget} points to spend."
+      </p>
+    </hgroup>
+    if @mine.saved_at is not none {
+      <a class="button" href="/respond">"Change your response"</a>
+    } else if not @found.entries.is_empty() {
+      <a class="button primary" href="/respond">"Spend your {budget} points"</a>
+    }
+  </header>
+  if @found.entries.is_empty() {
+    <div class="empty">
+      <Icon name={icons.dumbbell}/>
+      <p>"There's nothing to rate yet. The manager lists the features first."</p>
+      if @me.is_manager {
+        <a class="button primary" href="/features">"List your features"</a>
+      }
+    </div>
+  } else if @found.response_count == 0 {
+    <div class="empty">
+      <Icon name={icons.coins}/>
+      <p>"Nobody has responded yet. The list and the chart appear with the first response."</p>
+    </div>
+  } else {
+    <Highlights entries={@found.entries}/>
+    <div class="columns results">
+      <RepairList entries={@found.entries}/>
+    </div>
+  }
+  if not @found.retired.is_empty() { <RetiredList retired={@found.retired}/> }
+}
+
+view RepairList(entries: List<Entry>) {
+  live top_score = entries.first()?.tally.score else 0
+
+  <section>
+    <hgroup>
+      <h2>"Repair list"</h2>
+      <p>
+        "The score is each member's points × how far their rating falls short of {top_mark}, added up."
+      </p>
+    </hgroup>
+    <ol class="repairs">
+      for entry in entries key entry.feature.id {
+        <li class="verdict-{entry.verdict.name}">
+          <span class="place">"{entry.place}"</span>
+          <div class="row title">
+            <strong class="name">{entry.feature.wording.name}</strong>
+            <VerdictBadge verdict={entry.verdict}/>
+          </div>
+          <strong class="score">{entry.tally.score.with_commas()}</strong>
+          <Bar value={entry.tally.score} most={@top_score}/>
+          <small class="muted">{summary(entry.tally)}</small>
+        </li>
+      }
+    </ol>
+  </section>
+}
+
+view RetiredList(retired: List<Retired>) {
+  <section>
+    <hgroup>
+      <h2>"Retired features"</h2>
+      <p>"These are no longer asked about. What a member said stays until they respond again."</p>
+    </hgroup>
+    <ul class="list retired">
+      for it in retired key it.feature.id {
+        <li>
+          <div>
+            <strong class="name">{it.feature.wording.name}</strong>
+            <small>{summary(it.tally)}</small>
+          </div>
+          <span>"Score {it.tally.score.with_commas()}"</span>
+        </li>
+      }
+    </ul>
+  </section>
+}

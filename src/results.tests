@@ -1,0 +1,78 @@
+import test_tabs { css }
+import server/scenarios { TestClient, anonymous, becomes_true }
+import ./account { joined, signed_in }
+import ./features { add_feature }
+import ./main { play }
+import ./responses { open_gym, respond }
+
+with scenarios
+
+// Three members respond. This returns the manager and Ann. Worked out by hand:
+//
+//              score               points   average
+//     Showers  10×4 + 8×2 = 56     18       2.0
+//     Hours    11×1       = 11     32       4.67
+//     Parking  4×2        =  8      9       4.0
+//     Music    1×4        =  4      1       1.33
+pub fn surveyed_gym() -> (TestClient, TestClient) {
+  (meg, ann) = (open_gym(), joined("ann"))
+  respond(ann, [("Showers", 1, 10), ("Parking", 3, 4), ("Music", 1, 0), ("Hours", 5, 6)])
+  respond(joined("bo"), [("Showers", 3, 8), ("Music", 1, 1), ("Hours", 4, 11)])
+  respond(joined("cy"), [("Parking", 5, 5), ("Music", 2, 0), ("Hours", 5, 15)])
+  (meg, ann)
+}
+
+test "everyone sees the same list, where the loudest gripe comes last" with test_tabs {
+  play(() => {
+    (meg, ann) = surveyed_gym()
+    for member in [meg, ann, joined("di")] {
+      tab = member.open_tab("/")
+      expect tab.is_visible("3 responses so far. Everyone gets 20 points to spend.")
+      expect tab.texts(css(".repairs .name")) == ["Showers", "Hours", "Parking", "Music"]
+      expect tab.texts(css(".repairs .place")) == ["1", "2", "3", "4"]
+      expect tab.texts(css(".repairs .score")) == ["56", "11", "8", "4"]
+      expect tab.texts(css(".repairs .verdict"))
+        == ["Real problem", "Valued", "Doing fine", "Minor gripe"]
+      expect tab.texts(css(".repairs small")) == [
+        "18 points · rated 2.0 by 2 members",
+        "32 points · rated 4.7 by 3 members",
+        "9 points · rated 4.0 by 2 members",
+        "1 point · rated 1.3 by 3 members",
+      ]
+      expect (tab.attribute(css(".verdict-valued .bar div"), "style") else "").contains("19%")
+      expect tab.texts(css(".highlights .name")) == ["Showers", "Music", "Hours"]
+      expect tab.is_visible("3 rated it poor or awful, but it has only 1 point")
+    }
+  })
+}
+
+test "an open list follows a replaced response, and keeps nothing of the old one" with test_tabs {
+  play(() => {
+    (meg, ann) = surveyed_gym()
+    tab = meg.open_tab("/")
+    respond(ann, [("Parking", 1, 4), ("Hours", 5, 16)])
+    expect becomes_true(10s, () => tab.texts(css(".repairs .score")) == ["16", "16", "11", "4"])
+    expect tab.texts(css(".repairs .place")) == ["1", "1", "3", "4"]
+    expect tab.is_visible("Showers, Parking") and tab.is_visible("Tied, with a score of 16 each")
+    expect tab.is_visible("1 point · rated 1.5 by 2 members")
+    expect tab.has_text(css("main"), "3 responses so far.")
+  })
+}
+
+test "the list says so when there's nothing to rate, count or fix" with test_tabs {
+  play(() => {
+    meg = signed_in("meg")
+    expect meg.open_tab("/").is_visible("List your features")
+    expect not joined("ann").open_tab("/").is_visible("List your features")
+    _ = add_feature(meg, "Sauna")
+    expect meg.open_tab("/").has_text(css(".empty"), "Nobody has responded yet.")
+    respond(meg, [("Sauna", 5, 20)])
+    expect meg.open_tab("/").texts(css(".highlights .name")) == ["Nothing, for now", "Sauna"]
+  })
+}
+
+test "a visitor can't see the results" {
+  play(() => {
+    expect anonymous().send(Server.results.all()) fails e and e.kind is :signed_out
+  })
+}
