@@ -9,7 +9,7 @@ pub type FeatureName = state.FeatureName
 pub type Description = state.Description
 
 pub data Wording { name: FeatureName, description: Description = "" }
-pub data Feature { key id: Text, wording: Wording, is_retired: Bool }
+pub data Feature { key id: Text, wording: Wording, is_retired: Bool = false }
 
 fn shown(id: Str, saved: state.Feature) -> Feature {
   Feature {

@@ -1,4 +1,5 @@
 // Puts features in order, and says which quarter of the chart each is in.
+import ../share/scale { liked_tenths }
 import ./tally { Tally }
 
 pub type Verdict = problem | valued | gripe | fine | unrated
@@ -12,13 +13,12 @@ table verdict_for(is_important: Bool, is_liked: Bool) -> Verdict {
   false | true  => :fine
 }
 
-// A feature is important if it has at least an even share of the points, and liked if its average
-// rating is at least 3.5.
+// A feature is important if it has at least an even share of the points.
 fn judge(tally: Tally, tallies: [Tally]) -> Verdict {
   if tally.raters == 0 { return :unrated }
   verdict_for(
     is_important: tally.points > 0 and tally.points * tallies.size >= tallies.sum(it => it.points),
-    is_liked: 2 * tally.rating_total >= 7 * tally.raters,
+    is_liked: 10 * tally.rating_total >= liked_tenths * tally.raters,
   )
 }
 

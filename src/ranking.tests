@@ -1,13 +1,5 @@
 fn tally_of(feature_id: Str, score: Int = 0, points: Int = 0, marks: [Int] = []) -> Tally {
-  Tally {
-    feature_id,
-    score,
-    points,
-    raters: marks.size,
-    rating_total: marks.sum(),
-    complaints: 0,
-    bands: [],
-  }
+  Tally { feature_id, score, points, raters: marks.size, rating_total: marks.sum() }
 }
 
 expect rank([]).is_empty()

@@ -1,4 +1,4 @@
-import test_tabs { css }
+import test_tabs { BrowserTab, css }
 import server/scenarios { TestClient, anonymous, becomes_true }
 import ./account { joined, signed_in }
 import ./features { add_feature }
@@ -75,4 +75,31 @@ test "a visitor can't see the results" {
   play(() => {
     expect anonymous().send(Server.results.all()) fails e and e.kind is :signed_out
   })
+}
+
+// Ratings run from x = 70 to 438, so each is 92 wide. Points run from 0 at y = 370 to 40 at y = 42,
+// so each is 8.2 high.
+test "the chart puts each feature at its average rating and its points" with test_tabs {
+  play(() => {
+    tab = surveyed_gym().1.open_tab("/")
+    expect tab.texts(css(".axes .points")) == ["0", "10", "20", "30", "40"]
+    expect dot_in(tab, "problem") == ("Showers", "162.0", "222.4")
+    expect dot_in(tab, "valued") == ("Hours", "407.3", "107.6")
+    expect dot_in(tab, "fine") == ("Parking", "346.0", "296.2")
+    expect dot_in(tab, "gripe") == ("Music", "100.7", "361.8")
+
+    // The quarters meet at a rating of 3.5, and at 60 / 4 = 15 points.
+    expect position(tab, ".quarter.verdict-fine rect", "x") == "300.0"
+    expect position(tab, ".quarter.verdict-fine rect", "y") == "247.0"
+  })
+}
+
+fn dot_in(tab: BrowserTab, quarter: Str) -> (Text, Text, Text) {
+  dot: Text = ".dot.verdict-{quarter}"
+  label = tab.texts(css("{dot} .label")).join(", ")
+  (label, position(tab, "{dot} circle", "cx"), position(tab, "{dot} circle", "cy"))
+}
+
+fn position(tab: BrowserTab, selector: Str, attribute: Str) -> Text {
+  (tab.attribute(css(selector), attribute)?.to_float() else panic("it isn't a number")).to_fixed(1)
 }

@@ -7,12 +7,12 @@ pub data Band { key rating: Rating, members: Int, points: Int, score: Int }
 
 pub data Tally {
   feature_id: Text,
-  score: Int,
-  points: Int,
-  raters: Int,
-  rating_total: Int,
-  complaints: Int,  // How many rated it 1 or 2.
-  bands: List<Band>,
+  score: Int = 0,
+  points: Int = 0,
+  raters: Int = 0,
+  rating_total: Int = 0,
+  complaints: Int = 0,  // How many rated it 1 or 2.
+  bands: List<Band> = [],
 }
 
 fn score_of(answers: [Answer]) -> Int {

@@ -1,9 +1,10 @@
-// The first screen, which has the repair list.
+// The first screen, which has the repair list and the chart.
 import icons { Icon }
 import ../../share/scale { budget, top_mark }
 import ../../src/account
 import ../../src/responses
 import ../../src/results { Entry, Retired }
+import ./chart { Chart }
 import ./figures { Bar, VerdictBadge, summary }
 import ./highlights { Highlights }
 import ./layout { Shell }
@@ -44,6 +45,7 @@ view ResultsScreen() at "/" in Shell {
     <Highlights entries={@found.entries}/>
     <div class="columns results">
       <RepairList entries={@found.entries}/>
+      <Chart entries={@found.entries}/>
     </div>
   }
   if not @found.retired.is_empty() { <RetiredList retired={@found.retired}/> }
