@@ -1,12 +1,17 @@
 // Who may see and do what. An export that takes `Staff` is already closed to all but managers.
-import server/backend { User }
+import calls
+import server/backend { Staff, User }
 import server/private_rows
 import ./response { Response }
 import ./state { Feature, State }
 import ./tally { Tally }
 
 // Every member may see every feature. They come with their ids.
-pub fn features(db: State, _user: User) -> List<(Text, Feature)> { db.features.all().to_list() }
+pub fn features(db: State) -> List<(Text, Feature)> { db.features.all().to_list() }
+
+pub fn feature_to_change(db: State, _manager: Staff, id: Str) -> Feature {
+  db.features.get(id) else fail calls.not_found("That feature has been deleted.")
+}
 
 pub fn own_response(db: State, user: User) -> Response? {
   claim if result is not none { db.responses.row(user.id)?.owner == user.id }
@@ -17,10 +22,10 @@ pub fn own_response(db: State, user: User) -> Response? {
 
 // Every member may see each feature's totals. This is the only way to other people's responses, and
 // nothing that it returns says whose they are.
-pub fn tallies(db: State, user: User) -> List<Tally> {
+pub fn tallies(db: State, _member: User) -> List<Tally> {
   responses = db.responses.all().values().map(stored => {
     copy (stored.read(private_rows.read_as(stored.owner)) else panic("its owner can read it"))
   })
 
-  features(db, user).map(((id, _)) => tally.add_up(responses, id))
+  features(db).map(((id, _)) => tally.add_up(responses, id))
 }

@@ -68,7 +68,7 @@ fn set_up_users(name: Str) -> Customer {
   Customer {
     people: [user],
     staff: [copy meg],
-    staff_only: ["/_calls/people/*", "/_calls/features/add"],
+    staff_only: ["/_calls/people/*", "/_calls/features/* except /_calls/features/list"],
     refused: [(signed_out, "/_calls/account/me")],
     leavers: [(leaver, meg.new_call(Server.people.set_disabled(leaver_id, true)))],
   }

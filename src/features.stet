@@ -1,5 +1,5 @@
 // The club's features, which a manager lists for members to rate.
-import calls
+import calls { Edit, Seen }
 import unicode
 import server/backend { Staff, Tx, User }
 import ./access
@@ -10,6 +10,7 @@ pub type Description = state.Description
 
 pub data Wording { name: FeatureName, description: Description = "" }
 pub data Feature { key id: Text, wording: Wording, is_retired: Bool = false }
+pub data ManagedFeature { feature: Feature, is_rated: Bool }
 
 fn shown(id: Str, saved: state.Feature) -> Feature {
   Feature {
@@ -19,8 +20,13 @@ fn shown(id: Str, saved: state.Feature) -> Feature {
   }
 }
 
-export query list(user: User, db: State) -> List<Feature> {
-  access.features(db, user).map(((id, saved)) => shown(id, saved))
+export query list(_user: User, db: State) -> List<Feature> {
+  access.features(db).map(((id, saved)) => shown(id, saved))
+}
+
+export query manage(_: Staff, db: State) -> List<ManagedFeature> {
+  access.features(db)
+    .map(((id, saved)) => ManagedFeature { feature: shown(id, saved), is_rated: db.is_rated(id) })
 }
 
 export mutation add(_: Staff, edit db: State, edit tx: Tx, wording: Wording) -> Text {
@@ -28,6 +34,40 @@ export mutation add(_: Staff, edit db: State, edit tx: Tx, wording: Wording) -> 
   name = free_name(db, id, wording.name)
   db.features.insert(id, state.Feature { name, description: wording.description })
   id
+}
+
+export mutation reword(manager: Staff, edit db: State, id: Text, change: Edit<Wording>) -> Wording {
+  saved = access.feature_to_change(db, manager, id)
+  typed = change.over(shown(id, saved).wording)
+  name = free_name(db, id, typed.name)
+  if name != saved.name and db.is_rated(id) {
+    fail calls.invalid(
+      "Members have rated “{saved.name}”, so it can't be renamed. Retire it and add a new one."
+    )
+  }
+
+  db.features.put(id, state.Feature { ..saved, name, description: typed.description })
+  Wording { name, description: typed.description }
+}
+
+export mutation set_retired(manager: Staff, edit db: State, seen: Seen<Feature>, is_retired: Bool) {
+  id = seen.value.id
+  saved = access.feature_to_change(db, manager, id)
+  seen.check_unchanged(shown(id, saved))
+  db.features.put(id, state.Feature { ..saved, is_retired })
+}
+
+export mutation delete(manager: Staff, edit db: State, seen: Seen<Feature>) {
+  id = seen.value.id
+  saved = access.feature_to_change(db, manager, id)
+  seen.check_unchanged(shown(id, saved))
+  if db.is_rated(id) {
+    fail calls.invalid(
+      "Members have rated “{saved.name}”, so it can't be deleted. Retire it instead."
+    )
+  }
+
+  db.features.remove(id)
 }
 
 // Tidies a name, and refuses it if a feature other than `id` has it, since the two would split

@@ -1,12 +1,34 @@
 import test_tabs { css }
-import server/scenarios { TestClient, anonymous }
+import server/scenarios { TestClient, anonymous, becomes_true }
 import ./account { joined, signed_in }
 import ./main { play }
+import ./responses { fill_in, open_gym, respond, saved_marks, saving }
+import ./results { surveyed_gym }
 
 with scenarios
 
 pub fn add_feature(manager: TestClient, name: FeatureName) -> Text {
   manager.send(Server.features.add(Wording { name }))
+}
+
+pub fn feature_named(member: TestClient, name: Str) -> Feature {
+  listed = member.send(Server.features.list())
+  listed.first_where(it => it.wording.name == name) else panic("it isn't listed")
+}
+
+pub fn retire(manager: TestClient, name: Str) {
+  manager.send(Server.features.set_retired(Seen.of(feature_named(manager, name)), true))
+}
+
+pub fn rename(manager: TestClient, name: Str, new_name: FeatureName) {
+  feature = feature_named(manager, name)
+  _ = manager.send(Server.features.reword(feature.id, Edit.of(feature.wording, Wording {
+    name: new_name,
+  })))
+}
+
+pub fn remove(manager: TestClient, name: Str) {
+  manager.send(Server.features.delete(Seen.of(feature_named(manager, name))))
 }
 
 test "a manager lists features, but not the same one twice" with test_tabs {
@@ -22,9 +44,54 @@ test "a manager lists features, but not the same one twice" with test_tabs {
   })
 }
 
-test "a member can't add a feature, and a visitor can't see them" {
+test "a manager adds common features, renames one and deletes another" with test_tabs {
   play(() => {
-    expect add_feature(joined("ann"), "Sauna") fails e and e.kind is :forbidden
+    tab = signed_in("meg").open_tab("/features")
+    for step in ["Add Music", "Add Parking", "Edit Music"] { tab.click(step) }
+    tab.type("Feature name", "Playlists")
+    for step in ["Save", "Delete Parking", "Delete it"] { tab.click(step) }
+    expect tab.texts(css(".feature-name")) == ["Playlists"]
+  })
+}
+
+test "a member can't change the features, and a visitor can't see them" {
+  play(() => {
+    (_, ann) = (open_gym(), joined("ann"))
+    expect add_feature(ann, "Sauna") fails e and e.kind is :forbidden
+    expect rename(ann, "Music", "Noise") fails e and e.kind is :forbidden
+    expect retire(ann, "Music") fails e and e.kind is :forbidden
+    expect remove(ann, "Music") fails e and e.kind is :forbidden
     expect anonymous().send(Server.features.list()) fails e and e.kind is :signed_out
+  })
+}
+
+test "a feature can't be renamed or deleted while it has a rating, even one with no points" {
+  play(() => {
+    (meg, ann) = (open_gym(), joined("ann"))
+    respond(ann, [("Showers", 1, 20), ("Music", 1, 0)])
+    expect rename(meg, "Music", "Towels") fails e and e.message.contains("can't be renamed")
+    expect remove(meg, "Music") fails e and e.message.contains("can't be deleted")
+    respond(ann, [("Showers", 1, 20)])
+    remove(meg, "Music")
+  })
+}
+
+test "retiring a feature changes no response, and doesn't hide its score" with test_tabs {
+  play(() => {
+    (meg, ann) = surveyed_gym()
+    (marks, results) = (saved_marks(ann), ann.send(Server.results.all()))
+    office = meg.open_tab("/features")
+    for step in ["Retire Showers", "Retire it"] { office.click(step) }
+    expect saved_marks(ann).sorted() == marks.sorted()
+
+    tab = ann.open_tab("/")
+    expect tab.texts(css(".repairs .score")) == ["11", "8", "4"]
+    expect tab.texts(css(".retired .name")) == ["Showers"] and tab.is_visible("Score 56")
+    tab.click("Change your response")
+    expect tab.has_text(css(".alert"), "move the 10 points")
+      and tab.is_visible("10 points left to spend")
+
+    office.click("Bring back Showers")
+    expect ann.send(Server.results.all()) == results
   })
 }

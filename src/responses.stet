@@ -19,7 +19,7 @@ fn line_for(feature_id: Str, feature: Feature, response: Response?) -> Line {
 export query mine(user: User, db: State) -> MyResponse {
   saved = access.own_response(db, user)
   var lines = List<Line>(), retired = List<Line>()
-  for (id, feature) in access.features(db, user) {
+  for (id, feature) in access.features(db) {
     line = line_for(id, feature, saved)
     if not feature.is_retired {
       lines.push(line)

@@ -1,23 +1,87 @@
 // Where a manager lists what members are asked about.
-import ../../src/features
-import ./layout { Field, Shell }
+import calls
+import icons { Icon }
+import widgets/dialog
+import ../../src/features { Feature, ManagedFeature }
+import ./feature_forms { FeatureEditor, NewFeatureForm, Suggestions }
+import ./layout { Shell }
 
 view FeaturesScreen() at "/features" in Shell {
-  live listed = await Server.features.list()
+  live listed = await Server.features.manage()
 
   <title>"Features"</title>
-  <h1>"Features"</h1>
-  <ul class="list">
-    for feature in @listed { <li class="feature-name">{feature.wording.name}</li> }
-  </ul>
-  <form
-    on.submit={
-      _ = await Server.features.add(form)
-      form.reset()
+  <hgroup>
+    <h1>"Features"</h1>
+    <p>
+      "What members are asked to rate. Once one has a rating, it can be retired but not renamed or deleted."
+    </p>
+  </hgroup>
+  <div class="columns">
+    <section class="wide">
+      <h2>"Your features"</h2>
+      if @listed.is_empty() {
+        <p class="empty">"There are none yet. Add your own, or pick some common ones."</p>
+      }
+      <ul class="list">
+        for it in @listed key it.feature.id { <li><FeatureRow listed={it}/></li> }
+      </ul>
+    </section>
+    <section>
+      <h2>"Add a feature"</h2>
+      <NewFeatureForm/>
+      <Suggestions taken={@listed.map(it => Text(it.feature.wording.name))}/>
+    </section>
+  </div>
+}
+
+view FeatureRow(listed: ManagedFeature) {
+  live feature = listed.feature
+  live name = @feature.wording.name
+  live decision = calls.deciding_on(@feature)
+  var is_editing = false
+
+  action retire() {
+    skip if running
+
+    detail = "Members will no longer be asked about it. Their responses stay as they are, and its score stays on show."
+    if await dialog.confirm("Retire {@name}?", detail, accept: "Retire it") {
+      await Server.features.set_retired(@decision.seen, true)
     }
-  >
-    <Field label="Name" name="name" required autocomplete="off"/>
-    <Field label="What it covers (optional)" name="description" autocomplete="off"/>
-    <button class="primary">"Add feature"</button>
-  </form>
+  }
+
+  action delete() {
+    skip if running
+
+    if await dialog.confirm("Delete {@name}?", accept: "Delete it", is_destructive: true) {
+      await Server.features.delete(@decision.seen)
+    }
+  }
+
+  <div class="feature">
+    <div class="wording">
+      <strong class="feature-name" class.muted={@feature.is_retired}>{@name}</strong>
+      <small class="muted">{@feature.wording.description}</small>
+    </div>
+    if @feature.is_retired {
+      <span class="badge">"Retired"</span>
+      <button
+        class="ghost small"
+        aria-label="Bring back {@name}"
+        on.click={await Server.features.set_retired(@decision.seen, false)}
+      >
+        "Bring back"
+      </button>
+    } else if listed.is_rated {
+      <button class="ghost small" aria-label="Retire {@name}" on.click={retire()}>"Retire"</button>
+    }
+    if not listed.is_rated {
+      <button class="ghost small" aria-label="Delete {@name}" on.click={delete()}>"Delete"</button>
+    }
+    <button class="ghost icon small" aria-label="Edit {@name}" on.click={@is_editing = true}>
+      <Icon name={icons.pencil}/>
+    </button>
+    if @is_editing {
+      <FeatureEditor listed={listed} on.close={@is_editing = false}/>
+    }
+  </div>
 }
