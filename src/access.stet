@@ -6,8 +6,10 @@ import ./response { Response }
 import ./state { Feature, State }
 import ./tally { Tally }
 
-// Every member may see every feature. They come with their ids.
-pub fn features(db: State) -> List<(Text, Feature)> { db.features.all().to_list() }
+// Every member may see every feature. They come with their ids, in the manager's order.
+pub fn features(db: State) -> List<(Text, Feature)> {
+  db.features.all().to_list().sorted_by(((_, feature)) => feature.position)
+}
 
 pub fn feature_to_change(db: State, _manager: Staff, id: Str) -> Feature {
   db.features.get(id) else fail calls.not_found("That feature has been deleted.")

@@ -32,7 +32,8 @@ export query manage(_: Staff, db: State) -> List<ManagedFeature> {
 export mutation add(_: Staff, edit db: State, edit tx: Tx, wording: Wording) -> Text {
   id = tx.new_id()
   name = free_name(db, id, wording.name)
-  db.features.insert(id, state.Feature { name, description: wording.description })
+  position = (access.features(db).last().map(((_, last)) => last.position) else 0) + 1
+  db.features.insert(id, state.Feature { name, description: wording.description, position })
   id
 }
 
@@ -48,6 +49,16 @@ export mutation reword(manager: Staff, edit db: State, id: Text, change: Edit<Wo
 
   db.features.put(id, state.Feature { ..saved, name, description: typed.description })
   Wording { name, description: typed.description }
+}
+
+// Puts a feature just before another, or last if `before` is none or has been deleted.
+export mutation move(manager: Staff, edit db: State, id: Text, before: Text?) {
+  moved = (id, access.feature_to_change(db, manager, id))
+  var order = access.features(db).filter(((other_id, _)) => other_id != id)
+  order.insert(order.find_where(((other_id, _)) => before == other_id) else order.size, moved)
+  for position, (feature_id, feature) in order {
+    db.features.put(feature_id, state.Feature { ..feature, position })
+  }
 }
 
 export mutation set_retired(manager: Staff, edit db: State, seen: Seen<Feature>, is_retired: Bool) {

@@ -95,3 +95,20 @@ test "retiring a feature changes no response, and doesn't hide its score" with t
     expect ann.send(Server.results.all()) == results
   })
 }
+
+test "members are asked in the manager's order, with a new feature last" with test_tabs {
+  play(() => {
+    (meg, ann) = (open_gym(), joined("ann"))
+    [showers, parking, _, hours] = meg.send(Server.features.list()) else panic("there are four")
+    meg.send(Server.features.move(hours.id, parking.id))
+    meg.send(Server.features.move(showers.id, none))
+    _ = add_feature(meg, "Sauna")
+    expect ann.send(Server.features.move(hours.id, none)) fails e and e.kind is :forbidden
+
+    office = meg.open_tab("/features")
+    office.press_in("Move Music", "space")
+    for key in ["up", "space"] { office.press(key) }
+    expect ann.open_tab("/respond").texts(css(".line-title strong"))
+      == ["Hours", "Music", "Parking", "Showers", "Sauna"]
+  })
+}

@@ -18,7 +18,12 @@ pub type FeatureName = Text
 pub type Description = Text where it.char_count() <= 140, "Keep this to 140 characters."
 
 // A retired feature is no longer asked about, but what was said of it stays.
-pub data Feature { name: FeatureName, description: Description = "", is_retired: Bool = false }
+pub data Feature {
+  name: FeatureName,
+  description: Description = "",
+  position: Int = 0,
+  is_retired: Bool = false,
+}
 
 pub data FeatureIndexes { name: store.Index<Text> }
 

@@ -1,6 +1,7 @@
 // Where a manager lists what members are asked about.
 import calls
 import icons { Icon }
+import extra/sortable { Sortable }
 import widgets/dialog
 import ../../src/features { Feature, ManagedFeature }
 import ./feature_forms { FeatureEditor, NewFeatureForm, Suggestions }
@@ -8,6 +9,10 @@ import ./layout { Shell }
 
 view FeaturesScreen() at "/features" in Shell {
   live listed = await Server.features.manage()
+
+  // A row stays where it was dropped while the move is being saved.
+  live ordered =
+    with_moves(@listed, Server.features.move.pending.map(it => (it.args.id, it.args.before)))
 
   <title>"Features"</title>
   <hgroup>
@@ -18,13 +23,20 @@ view FeaturesScreen() at "/features" in Shell {
   </hgroup>
   <div class="columns">
     <section class="wide">
-      <h2>"Your features"</h2>
+      <h2>"In the order that members see them"</h2>
       if @listed.is_empty() {
         <p class="empty">"There are none yet. Add your own, or pick some common ones."</p>
       }
-      <ul class="list">
-        for it in @listed key it.feature.id { <li><FeatureRow listed={it}/></li> }
-      </ul>
+      <Sortable
+        items={@ordered}
+        id={it => it.feature.id}
+        name={it => it.feature.wording.name}
+        label="Features"
+        by_handle_only
+        on.move={Server.features.move(value.id, value.before)}
+      >
+        view row(it) { <FeatureRow listed={it}/> }
+      </Sortable>
     </section>
     <section>
       <h2>"Add a feature"</h2>
@@ -32,6 +44,16 @@ view FeaturesScreen() at "/features" in Shell {
       <Suggestions taken={@listed.map(it => Text(it.feature.wording.name))}/>
     </section>
   </div>
+}
+
+fn with_moves(take rows: List<ManagedFeature>, moves: [(Text, Text?)]) -> List<ManagedFeature> {
+  for (id, before) in moves {
+    from = rows.find_where(it => it.feature.id == id) else continue
+    moved = rows.remove(from)
+    rows.insert(rows.find_where(it => before == it.feature.id) else rows.size, moved)
+  }
+
+  rows
 }
 
 view FeatureRow(listed: ManagedFeature) {
