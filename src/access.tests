@@ -14,7 +14,7 @@ test "each route keeps users apart" with scenarios {
     :shared("/_calls/account/join"),
     :shared("/_calls/reset/*"),
     :shared("/_calls/features/list"),
-    :shared("/_calls/results/all"),
+    :shared("/_calls/results/*"),
   ])
 }
 

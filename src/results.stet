@@ -1,8 +1,10 @@
-// The repair list, which is the same for every member.
+// The repair list, which is the same for every member, and each feature's own page.
+import calls
 import server/backend { User }
 import ./access
 import ./features { Feature }
 import ./ranking { Verdict }
+import ./response { Answer }
 import ./state { State }
 import ./tally { Tally }
 
@@ -28,4 +30,26 @@ export query all(user: User, db: State) -> Results {
     }),
     retired: retired.map(tally => Retired { feature: by_id[tally.feature_id], tally }),
   }
+}
+
+// A retired feature has no place or verdict.
+pub data Detail {
+  feature: Feature,
+  tally: Tally,
+  place: Int? = none,
+  verdict: Verdict? = none,
+  own_answer: Answer?,
+}
+
+export query one(user: User, db: State, id: Text) -> Detail {
+  results = all(user, db)
+  own_answer = access.own_response(db, user)?.answer_for(id)
+  if results.entries.first_where(it => it.feature.id == id) is some(entry) {
+    Entry { feature, tally, place, verdict } = entry
+    return Detail { feature, tally, place, verdict, own_answer }
+  }
+
+  retired = results.retired.first_where(it => it.feature.id == id)
+    else fail calls.not_found("That feature isn't on the list.")
+  Detail { feature: retired.feature, tally: retired.tally, own_answer }
 }

@@ -1,7 +1,7 @@
 import test_tabs { BrowserTab, css }
 import server/scenarios { TestClient, anonymous, becomes_true }
 import ./account { joined, signed_in }
-import ./features { add_feature }
+import ./features { add_feature, retire }
 import ./main { play }
 import ./responses { open_gym, respond }
 
@@ -102,4 +102,28 @@ fn dot_in(tab: BrowserTab, quarter: Str) -> (Text, Text, Text) {
 
 fn position(tab: BrowserTab, selector: Str, attribute: Str) -> Text {
   (tab.attribute(css(selector), attribute)?.to_float() else panic("it isn't a number")).to_fixed(1)
+}
+
+test "a feature's page shows the sum behind its score, and the reader's own part" with test_tabs {
+  play(() => {
+    (meg, _) = surveyed_gym()
+    tab = signed_in("bo").open_tab("/")
+    tab.click(css(".repairs a", text: "Showers"))
+    expect tab.texts(css(".stats dd")) == ["1", "56", "18", "2.0"]
+    expect tab.texts(css("tbody td")).chunks(5).map(row => row.join("|")) == [
+      "1 Awful|1|10|4|40",
+      "2 Poor|0|0|3|0",
+      "3 Okay|1|8|2|16",
+      "4 Good|0|0|1|0",
+      "5 Great|0|0|0|0",
+    ]
+    expect tab.is_visible("You rated it 3, which is 2 short, and gave it 8 points. That adds 16.")
+
+    retire(meg, "Showers")
+    office = meg.open_tab(tab.address())
+    expect office.texts(css(".stats dd")) == ["–", "56", "18", "2.0"]
+    expect not office.has_text(css("main"), "You rated")
+    office.visit("/results/made-up")
+    expect office.is_visible("That feature isn't on the list.")
+  })
 }

@@ -4,6 +4,7 @@ import calls { CallError }
 import site
 import ./layout { Lobby }
 import ./account_screen
+import ./feature_screen
 import ./features_screen
 import ./people_screen
 import ./reset_screens

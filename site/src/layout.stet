@@ -32,7 +32,7 @@ pub view Lobby(children: view()) in Layout {
 // Goes around the screens that need an account.
 pub view Shell(children: view()) in Layout {
   live me = await Server.account.me()
-  live section = router.segments().first() else ""
+  live section = router.segments().first() else "results"
 
   task live { await Server.follow_changes() }
 
@@ -40,7 +40,7 @@ pub view Shell(children: view()) in Layout {
     <header>
       <a class="brand" href="/"><Icon name={icons.wrench}/>"What to Fix First"</a>
       <nav>
-        <a href="/" aria-current={if @section == "" { "page" }}>
+        <a href="/" aria-current={if @section == "results" { "page" }}>
           <Icon name={icons.list_ordered}/>"Results"
         </a>
         <a href="/respond" aria-current={if @section == "respond" { "page" }}>

@@ -17,3 +17,8 @@
 .title { --gap: 0.2rem 0.5rem }
 .name { color: inherit; font-size: 1.05em; font-weight: 650; overflow-wrap: anywhere }
 .score { grid-area: 1 / 3 / span 3; font-size: 1.25rem; font-variant-numeric: tabular-nums; text-align: end }
+
+/* The name's link covers its whole row. */
+.repairs .name { text-decoration: none }
+.repairs .name::after { content: ""; position: absolute; inset: 0 }
+.repairs li:hover { background: color-mix(in srgb, var(--tone) 6%, transparent) }

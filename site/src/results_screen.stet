@@ -66,7 +66,7 @@ view RepairList(entries: List<Entry>) {
         <li class="verdict-{entry.verdict.name}">
           <span class="place">"{entry.place}"</span>
           <div class="row title">
-            <strong class="name">{entry.feature.wording.name}</strong>
+            <a class="name" href="/results/{entry.feature.id}">{entry.feature.wording.name}</a>
             <VerdictBadge verdict={entry.verdict}/>
           </div>
           <strong class="score">{entry.tally.score.with_commas()}</strong>
@@ -88,7 +88,7 @@ view RetiredList(retired: List<Retired>) {
       for it in retired key it.feature.id {
         <li>
           <div>
-            <strong class="name">{it.feature.wording.name}</strong>
+            <a class="name" href="/results/{it.feature.id}">{it.feature.wording.name}</a>
             <small>{summary(it.tally)}</small>
           </div>
           <span>"Score {it.tally.score.with_commas()}"</span>

@@ -1,0 +1,85 @@
+// One feature's results, with the sum that gives its score.
+import fields
+import icons { Icon }
+import extra/data_table
+import ../../share/scale { rating_word, top_mark }
+import ../../src/results
+import ../../src/tally { Band }
+import ./figures { Bar, VerdictBadge, average_rating }
+import ./layout { Shell }
+
+view FeatureScreen(id: Text) at "/results/{id}" in Shell {
+  live found = await Server.results.one(id)
+  live wording = @found.feature.wording
+
+  <title>{@wording.name}</title>
+  <header>
+    <hgroup>
+      <h1>{@wording.name}</h1>
+      <p class="row">
+        if @found.verdict is some(verdict) {
+          <VerdictBadge verdict={verdict}/>
+        } else {
+          <span class="badge">"Retired"</span>
+        }
+        {@wording.description}
+      </p>
+    </hgroup>
+    <a class="button" href="/"><Icon name={icons.arrow_left}/>"Repair list"</a>
+  </header>
+  <dl class="stats">
+    <div>
+      <dt>"Place"</dt>
+      <dd>
+        if @found.place is some(place) { "{place}" } else { "–" }
+      </dd>
+    </div>
+    <div><dt>"Score"</dt><dd>{@found.tally.score.with_commas()}</dd></div>
+    <div><dt>"Points given"</dt><dd>{@found.tally.points.with_commas()}</dd></div>
+    <div>
+      <dt>"Average rating"</dt><dd>{average_rating(@found.tally)?.to_fixed(1) else "–"}</dd>
+    </div>
+  </dl>
+  <div class="columns">
+    <section class="wide">
+      <h2>"How the score adds up"</h2>
+      <Breakdown bands={@found.tally.bands}/>
+      if @found.own_answer is some(own) {
+        shortfall = top_mark - own.rating
+        <p class="muted">
+          "You rated it {own.rating}, which is {shortfall} short, and gave it {own.points.with_noun("point", "points")}. That adds {own.points * shortfall}."
+        </p>
+      }
+    </section>
+  </div>
+}
+
+data Row { band: Band, shortfall: Int }
+
+Row is fields.Fields
+
+view Breakdown(bands: List<Band>) {
+  live rows = bands.map(band => Row { band, shortfall: top_mark - band.rating })
+  live most = bands.map(band => band.members).max() else 0
+  live columns = [
+    data_table.column("rating", "Rating", has_data: false),
+    data_table.column("band.members", "Members", sortable: false),
+    data_table.column("band.points", "Points", sortable: false),
+    data_table.column("shortfall", "× Short", sortable: false),
+    data_table.column("band.score", "= Score", sortable: false),
+  ]
+  live table = data_table.table(@rows, row => "{row.band.rating}", @columns)
+
+  <data_table.Table table={@table} label="Score by rating" cards={false}>
+    view cell(row, field) {
+      if field == "rating" {
+        <div class="rating-{row.band.rating}">
+          "{row.band.rating} {rating_word(row.band.rating)}"
+          <Bar value={row.band.members} most={@most}/>
+        </div>
+      } else {
+        "{@table.cell_text(row, field)}"
+      }
+    }
+  </data_table.Table>
+}
