@@ -7,9 +7,20 @@ import ./state { State }
 
 pub type FeatureName = state.FeatureName
 pub type Description = state.Description
+pub type Stage = state.Stage
+pub type Note = state.Note
 
 pub data Wording { name: FeatureName, description: Description = "" }
-pub data Feature { key id: Text, wording: Wording, is_retired: Bool = false }
+pub data News { stage: Stage, note: Note = "" }
+
+pub data Feature {
+  key id: Text,
+  wording: Wording,
+  is_retired: Bool,
+  news: News,
+  stage_since: Moment,
+}
+
 pub data ManagedFeature { feature: Feature, is_rated: Bool }
 
 fn shown(id: Str, saved: state.Feature) -> Feature {
@@ -17,6 +28,8 @@ fn shown(id: Str, saved: state.Feature) -> Feature {
     id,
     wording: Wording { name: saved.name, description: saved.description },
     is_retired: saved.is_retired,
+    news: News { stage: saved.stage, note: saved.note },
+    stage_since: saved.stage_since,
   }
 }
 
@@ -49,6 +62,21 @@ export mutation reword(manager: Staff, edit db: State, id: Text, change: Edit<Wo
 
   db.features.put(id, state.Feature { ..saved, name, description: typed.description })
   Wording { name, description: typed.description }
+}
+
+// Editing only the note keeps the date, so that members aren't asked to rate one repair twice.
+export mutation post_news(
+  manager: Staff,
+  edit db: State,
+  edit tx: Tx,
+  id: Text,
+  change: Edit<News>,
+) -> News {
+  var saved = access.feature_to_change(db, manager, id)
+  news = change.over(shown(id, saved).news)
+  if news.stage != saved.stage { saved.stage_since = tx.now }
+  db.features.put(id, state.Feature { ..saved, stage: news.stage, note: news.note })
+  news
 }
 
 // Puts a feature just before another, or last if `before` is none or has been deleted.

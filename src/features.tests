@@ -1,5 +1,5 @@
 import test_tabs { css }
-import server/scenarios { TestClient, anonymous, becomes_true }
+import server/scenarios { TestClient, wait, anonymous, becomes_true }
 import ./account { joined, signed_in }
 import ./main { play }
 import ./responses { fill_in, open_gym, respond, saved_marks, saving }
@@ -110,5 +110,50 @@ test "members are asked in the manager's order, with a new feature last" with te
     for key in ["up", "space"] { office.press(key) }
     expect ann.open_tab("/respond").texts(css(".line-title strong"))
       == ["Hours", "Music", "Parking", "Showers", "Sauna"]
+  })
+}
+
+test "news of a repair changes no score, and asks only those who rated it to look again"
+    with test_tabs {
+  play(() => {
+    (meg, ann) = surveyed_gym()
+    wait(1h)
+    office = meg.open_tab("/results/{feature_named(meg, "Showers").id}")
+    office.click("Post news")
+    office.type("Repair", "Fixed")
+    office.type("Note for members", "New boiler.")
+    office.click("Post")
+    expect not signed_in("cy").open_tab("/").is_visible("Update your ratings")
+
+    tab = ann.open_tab(office.address())
+    expect tab.is_visible("New boiler.") and not tab.is_visible("Post news")
+    tab.visit("/")
+    expect tab.texts(css(".repairs .score")) == ["56", "11", "8", "4"]
+    expect tab.texts(css(".repairs .stage")) == ["Fixed"]
+    tab.click("Update your ratings")
+    expect tab.texts(css(".line .badge")) == ["Fixed since you rated it"]
+
+    // She still thinks that they're awful, and saving the same answers says so.
+    wait(1m)
+    tab.click("Save response")
+    expect tab.address() == "/" and not tab.is_visible("Update your ratings")
+  })
+}
+
+test "only a manager posts news, and correcting the note keeps the date" {
+  play(() => {
+    (meg, fixed) = (open_gym(), News { stage: :fixed })
+    music = feature_named(meg, "Music")
+    posting = Server.features.post_news(music.id, Edit.of(music.news, fixed))
+    expect joined("ann").send(posting) fails e and e.kind is :forbidden
+    _ = meg.send(posting)
+    fixed_at = feature_named(meg, "Music").stage_since
+    wait(1h)
+    _ = meg.send(Server.features.post_news(music.id, Edit.of(fixed, News {
+      ..fixed,
+      note: "Quieter.",
+    })))
+
+    expect feature_named(meg, "Music").stage_since == fixed_at
   })
 }

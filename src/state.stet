@@ -17,12 +17,18 @@ pub type FeatureName = Text
 
 pub type Description = Text where it.char_count() <= 140, "Keep this to 140 characters."
 
+pub type Stage = no_plans | planned | under_way | fixed
+pub type Note = Text where it.char_count() <= 500, "Keep the note to 500 characters."
+
 // A retired feature is no longer asked about, but what was said of it stays.
 pub data Feature {
   name: FeatureName,
   description: Description = "",
   position: Int = 0,
   is_retired: Bool = false,
+  stage: Stage = :no_plans,
+  stage_since: Moment = Moment.epoch(),
+  note: Note = "",
 }
 
 pub data FeatureIndexes { name: store.Index<Text> }

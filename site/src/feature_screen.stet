@@ -3,13 +3,16 @@ import fields
 import icons { Icon }
 import extra/data_table
 import ../../share/scale { rating_word, top_mark }
+import ../../src/account
 import ../../src/results
 import ../../src/tally { Band }
 import ./figures { Bar, VerdictBadge, average_rating }
 import ./layout { Shell }
+import ./repair_news { RepairNews }
 
 view FeatureScreen(id: Text) at "/results/{id}" in Shell {
   live found = await Server.results.one(id)
+  live me = await Server.account.me()
   live wording = @found.feature.wording
 
   <title>{@wording.name}</title>
@@ -51,6 +54,7 @@ view FeatureScreen(id: Text) at "/results/{id}" in Shell {
         </p>
       }
     </section>
+    <RepairNews feature={@found.feature} is_manager={@me.is_manager}/>
   </div>
 }
 

@@ -2,11 +2,11 @@
 import editing { Draft }
 import icons { Icon }
 import ../../share/scale { Points, budget, rating_word, ratings }
-import ../../src/features { Feature }
 import ../../src/sheet { Line }
 
-// One feature's rating and points. `left` is how many points the member hasn't spent.
-pub view LineFields(edit line: Draft<Line>, feature: Feature?, left: Int) {
+// One feature's rating and points. `left` is how many points the member hasn't spent, and
+// `children` goes under the name.
+pub view LineFields(edit line: Draft<Line>, left: Int, children: view()) {
   live name = @line.name.text()
   live is_rated = @line.rating.value() is not none
   live points = Int(@line.points.value() else 0)
@@ -20,10 +20,10 @@ pub view LineFields(edit line: Draft<Line>, feature: Feature?, left: Int) {
     @line.points.set(0)
   }
 
-  <li class="line" class.rated={@is_rated}>
+  <li class="line">
     <div class="line-title">
       <strong>{@name}</strong>
-      <small class="muted">{feature?.wording.description else ""}</small>
+      children()
       if @points > 0 and not @is_rated {
         <small class="danger">"Rate this to give it points."</small>
       }

@@ -10,6 +10,7 @@ import ../../share/scale { budget }
 import ../../src/features { Feature }
 import ../../src/responses { MyResponse }
 import ./layout { Shell }
+import ./repair_news { is_fixed_since_rated }
 import ./response_fields { LineFields, Purse }
 
 view ResponseScreen() at "/respond" in Shell {
@@ -81,7 +82,14 @@ view ResponseForm(mine: MyResponse, listed: List<Feature>) {
     <ul class="lines">
       for i, line in @draft.lines {
         feature = listed.first_where(it => it.id == line.feature_id.text())
-        <LineFields line={edit @draft.lines[i]} feature={feature} left={@left}/>
+        <LineFields line={edit @draft.lines[i]} left={@left}>
+          if feature is some(found) {
+            <small class="muted">{found.wording.description}</small>
+            if is_fixed_since_rated(found, mine) {
+              <span class="badge success">"Fixed since you rated it"</span>
+            }
+          }
+        </LineFields>
       }
     </ul>
     <p class="muted">

@@ -8,6 +8,7 @@ import ./chart { Chart }
 import ./figures { Bar, VerdictBadge, summary }
 import ./highlights { Highlights }
 import ./layout { Shell }
+import ./repair_news { RateAgainNotice, StageStatus }
 
 view ResultsScreen() at "/" in Shell {
   live found = await Server.results.all()
@@ -42,6 +43,7 @@ view ResultsScreen() at "/" in Shell {
       <p>"Nobody has responded yet. The list and the chart appear with the first response."</p>
     </div>
   } else {
+    <RateAgainNotice listed={@found.entries.map(entry => entry.feature)} mine={@mine}/>
     <Highlights entries={@found.entries}/>
     <div class="columns results">
       <RepairList entries={@found.entries}/>
@@ -68,6 +70,9 @@ view RepairList(entries: List<Entry>) {
           <div class="row title">
             <a class="name" href="/results/{entry.feature.id}">{entry.feature.wording.name}</a>
             <VerdictBadge verdict={entry.verdict}/>
+            if entry.feature.news.stage is not :no_plans {
+              <StageStatus stage={entry.feature.news.stage}/>
+            }
           </div>
           <strong class="score">{entry.tally.score.with_commas()}</strong>
           <Bar value={entry.tally.score} most={@top_score}/>
