@@ -4,6 +4,7 @@
 
 :root {
   --radius: 0.75rem;
+  --deep: #123f50;
   --coin: #f0a71d;
   --rating-1: light-dark(#b92d2b, #f4807a);
   --rating-2: light-dark(#b4530f, #f5a261);
@@ -31,6 +32,7 @@
 .account a { text-decoration: none }
 .short-form { max-width: 32rem }
 
+.lobby:has(.welcome) { max-width: 60rem; min-height: 90dvh; align-content: center; justify-content: center }
 .sign-in { width: 100%; max-width: 24rem; margin-inline: auto }
 .signed-out { visibility: hidden }
 .sign-in-again { width: 26rem; border: 0; background: none; box-shadow: none }

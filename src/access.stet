@@ -6,6 +6,12 @@ import ./response { Response }
 import ./state { Feature, State }
 import ./tally { Tally }
 
+pub fn check_may_join(db: State) {
+  if not db.club.anyone_may_join {
+    fail calls.forbidden("You need an invitation to join. Ask the manager for one.")
+  }
+}
+
 // Every member may see every feature. They come with their ids, in the manager's order.
 pub fn features(db: State) -> List<(Text, Feature)> {
   db.features.all().to_list().sorted_by(((_, feature)) => feature.position)

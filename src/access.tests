@@ -12,6 +12,7 @@ test "each route keeps users apart" with scenarios {
   set_time_limit(5m)
   access_test.run(play_in_gym, set_up_users, [
     :shared("/_calls/account/join"),
+    :shared("/_calls/club/about"),
     :shared("/_calls/reset/*"),
     :shared("/_calls/features/list"),
     :shared("/_calls/results/*"),
@@ -68,7 +69,11 @@ fn set_up_users(name: Str) -> Customer {
   Customer {
     people: [user],
     staff: [copy meg],
-    staff_only: ["/_calls/people/*", "/_calls/features/* except /_calls/features/list"],
+    staff_only: [
+      "/_calls/people/*",
+      "/_calls/club/* except /_calls/club/about",
+      "/_calls/features/* except /_calls/features/list",
+    ],
     refused: [(signed_out, "/_calls/account/me")],
     leavers: [(leaver, meg.new_call(Server.people.set_disabled(leaver_id, true)))],
   }

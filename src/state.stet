@@ -12,6 +12,11 @@ import ./roles { Role }
 pub type UserName = Text
   where not it.is_blank() and it.char_count() <= 100, "Enter a name of up to 100 characters."
 
+pub type ClubName = Text
+  where not it.is_blank() and it.char_count() <= 40, "Enter a name of up to 40 characters."
+
+pub data Club { name: ClubName, anyone_may_join: Bool }
+
 pub type FeatureName = Text
   where not it.is_blank() and it.char_count() <= 40, "Enter a name of up to 40 characters."
 
@@ -49,6 +54,8 @@ pub ResponseIndexes is store.Indexes<Text, Private<Response>> {
 }
 
 pub type State {
+  pub club: Club = Club { name: "Our club", anyone_may_join: true },
+
   // By user id. Show these to others, and not email addresses.
   pub names: store.Table<Text, UserName> = store.Table(),
   // by id
@@ -92,11 +99,15 @@ pub State is saved_state.Stored {
   // nothing is saved.
   fn rules(before: State, after: State, edit tx: saved_state.Tx) {
     // A new table won't compile until it's listed here. Give it a rule, or write `name: _`.
-    State { names, features, responses } = after
+    State { club, names, features, responses } = after
     is_manager = tx.role >= Role.manager.rank()
 
     only_own_name = names.all_changes(before.names, (member_id, _, _) => member_id == tx.user_id)
     tx.guard_rule("only a manager can set someone else's name", only_own_name or is_manager)
+
+    kept_club =
+      tx.keeps_rule("only a manager can change the settings", is_manager or club == before.club)
+    proved require kept_club
 
     same_features = features.all_changes(before.features, (_, _, _) => false)
     kept_features =

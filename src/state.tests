@@ -63,3 +63,8 @@ test "a rated feature isn't renamed or deleted, but can be retired" {
   expect not is_allowed("meg", manager, current => current.features.put("showers", renamed))
   expect is_allowed("meg", manager, current => current.features.put("showers", retired))
 }
+
+test "only a manager can change the settings" {
+  expect is_allowed("meg", manager, current => { current.club.anyone_may_join = false })
+  expect not is_allowed("ann", current => { current.club.anyone_may_join = false })
+}

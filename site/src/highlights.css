@@ -2,7 +2,7 @@
 
 .highlights > div {
   display: grid;
-  flex: 1 1 9rem;
+  flex: 2 1 9rem;
   align-content: start;
   gap: 0.2rem;
   padding: 1rem 1.15rem;
@@ -10,7 +10,7 @@
   background: color-mix(in srgb, var(--tone) 10%, var(--card));
 }
 
-.highlights > .leader { --tone: #ffd27a; flex: 1.2 1 18rem; background: #123f50; color: white }
+.highlights > .leader { --tone: var(--coin); flex: 1 1 18rem; background: var(--deep); color: white }
 dt { display: flex; align-items: center; gap: 0.4rem; color: var(--tone); font-weight: 650 }
 dd { margin: 0 }
 .name { font-size: clamp(1.15rem, 2.4vw, 1.6rem); font-weight: 700; line-height: 1.25; overflow-wrap: anywhere }

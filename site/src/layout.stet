@@ -7,6 +7,7 @@ import widgets/dialog
 import widgets/toasts
 import widgets/tooltips
 import ../../src/account
+import ../../src/club
 import ./sign_in { SignInAgain }
 
 // Goes around every screen.
@@ -32,13 +33,14 @@ pub view Lobby(children: view()) in Layout {
 // Goes around the screens that need an account.
 pub view Shell(children: view()) in Layout {
   live me = await Server.account.me()
+  live about = await Server.club.about()
   live section = router.segments().first() else "results"
 
   task live { await Server.follow_changes() }
 
   <div class="shell">
     <header>
-      <a class="brand" href="/"><Icon name={icons.wrench}/>"What to Fix First"</a>
+      <a class="brand" href="/"><Icon name={icons.wrench}/>{@about.name}</a>
       <nav>
         <a href="/" aria-current={if @section == "results" { "page" }}>
           <Icon name={icons.list_ordered}/>"Results"
