@@ -39,7 +39,7 @@ export mutation save(user: User, edit db: State, edit tx: Tx, change: Edit<Sheet
 
 fn replace_response(edit db: State, member_id: Str, sheet: Sheet, now: Moment) {
   if sheet.lines.first_where(line => not is_current(db, line)) is some(gone) {
-    fail calls.invalid("{gone.name} is no longer on the list. Choose “Don't use” for it.")
+    fail calls.invalid("{gone.name} is no longer on the list. Move its points to another feature.")
   }
 
   db.responses.put(member_id, Private(member_id, sheet.to_response(now)))

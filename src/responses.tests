@@ -103,6 +103,9 @@ test "the form counts the points, and saves only when they come to twenty" with 
     (_, ann) = (open_gym(), joined("ann"))
     tab = ann.open_tab("/respond")
     expect tab.is_visible("20 points left to spend") and tab.is_disabled("Give a point to Showers")
+    tab.type("Points for Showers", "25")
+    expect tab.is_visible("5 points too many")
+    tab.type("Points for Parking", "")  // A field that's left blank goes back to 0.
     fill_in(tab, [("Showers", 2, 12), ("Music", 1, 0), ("Hours", 5, 9)])
     expect tab.is_visible("1 point too many") and tab.is_disabled("Save response")
 

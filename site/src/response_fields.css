@@ -38,9 +38,12 @@
 .ratings label:has(:checked) b { color: inherit }
 .ratings .unused:has(:checked) { border-color: var(--muted-foreground); background: var(--muted); color: inherit }
 
-.stepper { grid-area: points; display: flex; align-items: center; gap: 0.3rem }
+.stepper { grid-area: points; display: grid; grid-template-columns: repeat(4, auto); align-items: center; gap: 0.3rem }
 .stepper input { width: 3rem; padding-inline: 0; font-weight: 700; text-align: center }
 .stepper.spent input { border-color: var(--coin); background: color-mix(in srgb, var(--coin) 25%, var(--card)) }
+
+/* Stet puts a message right after its field, which would break up the row. */
+:is(.ratings, .stepper) > :global(:not(label, button, input, .muted)) { order: 1; grid-column: 1 / -1; contain: inline-size }
 
 .purse { display: grid; flex: 1; gap: 0.35rem; max-width: 28rem }
 .coins { display: grid; grid-template-columns: repeat(20, 1fr); gap: 1% }

@@ -1,19 +1,23 @@
 // The parts of the response form.
 import editing { Draft }
 import icons { Icon }
-import ../../share/scale { Points, budget, rating_word, ratings }
+import ../../share/scale { budget, rating_word, ratings }
 import ../../src/sheet { Line }
+
+// This counts a number that's over the budget too, so that the purse can say by how much.
+pub fn typed_points(line: Draft<Line>) -> Int {
+  number = line.points.text().trim().to_int() else return 0
+  number.clamp(0, 999)
+}
 
 // One feature's rating and points. `left` is how many points the member hasn't spent, and
 // `children` goes under the name.
 pub view LineFields(edit line: Draft<Line>, left: Int, children: view()) {
   live name = @line.name.text()
   live is_rated = @line.rating.value() is not none
-  live points = Int(@line.points.value() else 0)
+  live points = typed_points(@line)
 
-  fn add_points(count: Int) {
-    if Points.of(@points + count) is some(total) { @line.points.set(total) }
-  }
+  fn add_points(count: Int) { @line.points.set((@points + count).clamp(0, budget)) }
 
   fn clear() {
     @line.rating.set(none)
@@ -62,7 +66,12 @@ pub view LineFields(edit line: Draft<Line>, left: Int, children: view()) {
       >
         <Icon name={icons.minus}/>
       </button>
-      <input inputmode="numeric" aria-label="Points for {@name}" value={edit @line.points}/>
+      <input
+        inputmode="numeric"
+        aria-label="Points for {@name}"
+        value={edit @line.points}
+        on.blur={if @line.points.text().is_blank() { @line.points.set(0) }}
+      />
       <button
         type="button"
         class="icon"

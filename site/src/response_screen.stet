@@ -11,7 +11,7 @@ import ../../src/features { Feature }
 import ../../src/responses { MyResponse }
 import ./layout { Shell }
 import ./repair_news { is_fixed_since_rated }
-import ./response_fields { LineFields, Purse }
+import ./response_fields { LineFields, Purse, typed_points }
 
 view ResponseScreen() at "/respond" in Shell {
   live mine = await Server.responses.mine()
@@ -66,7 +66,25 @@ view SavedNote(saved_at: Moment) {
 
 view ResponseForm(mine: MyResponse, listed: List<Feature>) {
   var draft = Draft.of(mine.sheet)
-  live left = budget - @draft.lines.sum(line => Int(line.points.value() else 0))
+  live left = budget - @draft.lines.sum(typed_points)
+  live gone = @draft.lines
+    .map(line => Text(line.feature_id.text()))
+    .filter(id => not mine.sheet.lines.any(line => line.feature_id == id))
+
+  // A draft keeps a row that's been edited, but one whose feature has gone could never be saved.
+  task drop_gone_lines {
+    restart on @gone
+
+    for id in copy @gone {
+      at = @draft.lines.find_where(line => line.feature_id.text() == id) else continue
+      dropped = @draft.lines.remove(at)
+      toasts.show(
+        "{dropped.name.text()} was taken off the list. Any points on it are yours to spend again.",
+        kind: :warning,
+        duration: 15s,
+      )
+    }
+  }
 
   <form
     class="response"
