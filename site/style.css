@@ -32,7 +32,6 @@
 .account a { text-decoration: none }
 .short-form { max-width: 32rem }
 
-.lobby:has(.welcome) { max-width: 60rem; min-height: 90dvh; align-content: center; justify-content: center }
 .sign-in { width: 100%; max-width: 24rem; margin-inline: auto }
 .signed-out { visibility: hidden }
 .sign-in-again { width: 26rem; border: 0; background: none; box-shadow: none }

@@ -8,7 +8,8 @@ with scenarios
 
 test "a newcomer sees the club's name, and joins" with test_tabs {
   play(() => {
-    office = signed_in("meg").open_tab("/settings")
+    office = signed_in("meg").open_tab("/")
+    office.click("Settings")
     office.type("Club name", "Riverside Gym")
     office.click("Save")
     tab = open_tab("/", browser: "phone")

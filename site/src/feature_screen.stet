@@ -45,7 +45,10 @@ view FeatureScreen(id: Text) at "/results/{id}" in Shell {
   </dl>
   <div class="columns">
     <section class="wide">
-      <h2>"How the score adds up"</h2>
+      <hgroup>
+        <h2>"How the score adds up"</h2>
+        <p>"The points behind each rating, times how far it falls short of {top_mark}."</p>
+      </hgroup>
       <Breakdown bands={@found.tally.bands}/>
       if @found.own_answer is some(own) {
         shortfall = top_mark - own.rating

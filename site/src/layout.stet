@@ -11,7 +11,7 @@ import ../../src/club
 import ./sign_in { SignInAgain }
 
 // Goes around every screen.
-view Layout(children: view()) {
+pub view Layout(children: view()) {
   <title>"What to Fix First"</title>
   if Server.session_ended { <SignInAgain/> }
 
@@ -25,9 +25,9 @@ view Layout(children: view()) {
   if Server.session_ended { <title>"Sign in again"</title> }
 }
 
-// Goes around the screens that a visitor can reach.
+// Goes around the forms that need no account.
 pub view Lobby(children: view()) in Layout {
-  <main class="flow narrow lobby">children()</main>
+  <main class="flow narrow">children()</main>
 }
 
 // Goes around the screens that need an account.
@@ -36,24 +36,25 @@ pub view Shell(children: view()) in Layout {
   live about = await Server.club.about()
   live section = router.segments().first() else "results"
 
+  fn current(name: Str) -> Literal? {
+    if @section == name { "page" } else { none }
+  }
+
   task live { await Server.follow_changes() }
 
   <div class="shell">
     <header>
       <a class="brand" href="/"><Icon name={icons.wrench}/>{@about.name}</a>
       <nav>
-        <a href="/" aria-current={if @section == "results" { "page" }}>
-          <Icon name={icons.list_ordered}/>"Results"
-        </a>
-        <a href="/respond" aria-current={if @section == "respond" { "page" }}>
-          <Icon name={icons.coins}/>"Your response"
-        </a>
+        <a href="/" aria-current={current("results")}><Icon name={icons.list_ordered}/>"Results"</a>
+        <a href="/respond" aria-current={current("respond")}><Icon name={icons.coins}/>"Respond"</a>
         if @me.is_manager {
-          <a href="/features" aria-current={if @section == "features" { "page" }}>
+          <a href="/features" aria-current={current("features")}>
             <Icon name={icons.dumbbell}/>"Features"
           </a>
-          <a href="/people" aria-current={if @section == "people" { "page" }}>
-            <Icon name={icons.users}/>"People"
+          <a href="/people" aria-current={current("people")}><Icon name={icons.users}/>"People"</a>
+          <a href="/settings" aria-current={current("settings")}>
+            <Icon name={icons.settings}/>"Settings"
           </a>
         }
       </nav>

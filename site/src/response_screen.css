@@ -1,9 +1,10 @@
-.response { max-width: none }
+.response { --lift: 1rem; max-width: none }
 .lines { margin: 0; padding: 0; list-style: none }
 
 .save-bar {
   position: sticky;
-  bottom: 1rem;
+  bottom: var(--lift);
+  order: 1;
   display: flex;
   align-items: center;
   justify-content: space-between;
@@ -15,7 +16,10 @@
   box-shadow: 0 6px 24px rgb(0 0 0 / 14%);
 }
 
+/* A refusal stays in view, just above the button that was pressed. */
+.response > :global(.form-error) { position: sticky; bottom: calc(var(--lift) + 4.75rem); background: color-mix(in srgb, var(--rating-1) 12%, var(--card)) }
+
 /* On a phone, the nav is along the bottom. */
 @media (width < 48rem) {
-  .save-bar { bottom: 4.5rem }
+  .response { --lift: 4rem }
 }
