@@ -13,15 +13,23 @@ fn Line.answer(self) -> Answer? {
   Answer { feature_id: @feature_id, rating: try @rating, points: @points }
 }
 
+// What the member has said: an answer for each line that has a rating.
+pub fn Sheet.answers(self) -> List<Answer> { @lines.filter_map(line => line.answer()) }
+
 // Returns the response that a sheet makes, or tells the member why it doesn't count.
 pub fn Sheet.to_response(self, now: Moment) -> Response {
+  spec only_on_rated = every line in @lines { line.points == 0 or line.rating is not none }
+  claim succeeds
+    == (only_on_rated and @answers().sum(it => Int(it.points)) == 20 and has_no_repeats(@answers()))
+  claim if succeeds { result.answers == @answers() }
+
   if @lines.first_where(line => line.rating is none and line.points > 0) is some(unrated) {
     fail calls.invalid(
       "You've put points on {unrated.name} without rating it. Rate it, or move them."
     )
   }
 
-  answers = @lines.filter_map(line => line.answer())
+  answers = @answers()
   if not has_no_repeats(answers) { fail calls.invalid("Rate each feature only once.") }
 
   spent = answers.sum(answer => Int(answer.points))

@@ -35,8 +35,13 @@ spec fn contribution(response: Response, feature_id: Str) -> Int {
   }
 }
 
+spec fn points_given(response: Response, feature_id: Str) -> Int {
+  response.answer_for(feature_id)?.points else 0
+}
+
 pub fn add_up(responses: [Response], feature_id: Str) -> Tally {
   claim result.score == responses.sum(response => contribution(response, feature_id))
+  claim result.points == responses.sum(response => points_given(response, feature_id))
 
   // However many complain, a feature can't score more than the points behind it allow.
   claim 0 <= result.score <= 4 * result.points
@@ -44,6 +49,7 @@ pub fn add_up(responses: [Response], feature_id: Str) -> Tally {
   var answers = List<Answer>()
   for done, response in responses {
     invariant score_of(answers) == responses[..done].sum(it => contribution(it, feature_id))
+    invariant points_of(answers) == responses[..done].sum(it => points_given(it, feature_id))
 
     if response.answer_for(feature_id) is some(answer) { answers.push(answer) }
   }
