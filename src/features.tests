@@ -1,8 +1,8 @@
 import test_tabs { css }
-import server/scenarios { TestClient, wait, anonymous, becomes_true }
+import server/scenarios { TestClient, anonymous, wait }
 import ./account { joined, signed_in }
 import ./main { play }
-import ./responses { fill_in, open_gym, respond, saved_marks, saving }
+import ./responses { open_gym, respond, saved_marks, saving }
 import ./results { surveyed_gym }
 
 with scenarios
@@ -155,5 +155,16 @@ test "only a manager posts news, and correcting the note keeps the date" {
     })))
 
     expect feature_named(meg, "Music").stage_since == fixed_at
+  })
+}
+
+test "a direct call can't put points on a retired feature" {
+  play(() => {
+    (meg, ann) = (open_gym(), joined("ann"))
+    with_music = ann.send(saving(ann, [("Music", 1, 20)]))
+    retire(meg, "Music")
+    seen = ann.send(Server.responses.mine()).sheet
+    expect ann.send(Server.responses.save(Edit.of(seen, with_music))) fails e
+      and e.message.starts_with("Music is no longer on the list.")
   })
 }

@@ -127,3 +127,22 @@ test "a feature's page shows the sum behind its score, and the reader's own part
     expect office.is_visible("That feature isn't on the list.")
   })
 }
+
+test "the highlights pick the loudest and the most valued, and an unrated feature has no dot"
+    with test_tabs {
+  play(() => {
+    meg = open_gym()
+    for name in ["Sauna", "Pool", "Wifi"] { _ = add_feature(meg, name) }
+    respond(meg, [
+      ("Showers", 1, 6), ("Parking", 4, 10), ("Music", 1, 1), ("Hours", 5, 3), ("Wifi", 2, 0),
+    ])
+    respond(joined("bo"), [("Showers", 1, 6), ("Hours", 5, 14), ("Pool", 5, 0), ("Wifi", 2, 0)])
+    tab = meg.open_tab("/")
+    expect tab.texts(css(".highlights .name")) == ["Showers", "Wifi", "Hours"]
+    expect tab.texts(css(".verdict-unrated .name")) == ["Sauna"] and tab.count(css(".dot")) == 6
+    expect dot_in(tab, "fine") == ("Pool", "438.0", "370.0")
+
+    // An even share is 40 / 7 points, and on this chart each is 16.4 high.
+    expect position(tab, ".quarter.verdict-fine rect", "y") == "276.3"
+  })
+}
