@@ -30,6 +30,7 @@
 
 .account { flex-wrap: nowrap }
 .account a { text-decoration: none }
+.alert { max-width: none }
 .short-form { max-width: 32rem }
 
 .sign-in { width: 100%; max-width: 24rem; margin-inline: auto }
