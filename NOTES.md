@@ -4,6 +4,7 @@
 The brief leaves these open. Each has the answer that the app gives today.
 - **Does a manager get a say?** Yes: one response, like any other member.
 - **What about someone who has left?** Their response keeps counting after their account is disabled. Otherwise a manager could move the list by disabling critics. Responses don't expire.
+- **Does "everyone" include the public?** No. The results are for people who have signed in.
 - **Who is a member?** Anyone who confirms an email address, until a manager makes the club invitation only. While it's open, one person with two addresses can respond twice.
 - **What if a feature goes away?** A manager retires it. Responses that rated it stay as they are and keep counting, and its score stays on show below the list.
 
@@ -12,7 +13,7 @@ Who may see and do what:
 - A visitor sees the club's name, and can sign in or join. Nothing else.
 - A member sees the repair list, the chart and each feature's totals. They can save, replace and withdraw their own response.
 - A manager can also list features, post news of repairs, name the club, and look after accounts.
-- Nobody is shown whose a rating is, or who has responded, and that includes managers. Totals are live, so in a very small group they can still give an answer away.
+- Nobody is shown whose a rating is, or who has responded, and that includes managers. Totals are live, so they can still give an answer away in a very small group, or to someone who knows just when it was saved.
 
 Responses:
 - A response counts only if it spends exactly twenty points.
@@ -34,3 +35,6 @@ The repair list:
 - Two features can't have the same name, whatever its case, even if one is retired. A name has up to 40 characters. A description has up to 140, and can be edited at any time.
 - A retired feature can be brought back, with the ratings that it still has. A member who saves a new response meanwhile loses theirs for it.
 - A manager can mark a repair planned, under way or fixed, with a note of up to 500 characters. That never changes a score. Members who rated it before it was fixed are asked to look again, until they next save.
+- If a member's response or the list of features changes while they're editing, their first Save is stopped so that they can look again. A feature that has gone leaves their form, and its points come back.
+- On the chart, features with the same figures share a dot, an unrated one has none, and a name is left off if there's no room for it.
+- A new club is called "Our club", and anyone can join it.
