@@ -7,7 +7,16 @@ pub data Answer { feature_id: Text, rating: Rating, points: Points }
 pub data Response { answers: List<Answer>, saved_at: Moment }
   where answers.sum(answer => Int(answer.points)) == budget and has_no_repeats(answers)
 
+// The brief's numbers, so that neither the `where` nor the scales can be loosened unnoticed.
+pub proof fn every_response_counts(response: Response) {
+  claim response.answers.sum(answer => Int(answer.points)) == 20
+  claim response.answers.all_distinct(answer => answer.feature_id)
+  claim every answer in response.answers { 1 <= answer.rating <= 5 and answer.points >= 0 }
+}
+
 pub fn has_no_repeats(answers: [Answer]) -> Bool {
+  claim result == answers.all_distinct(answer => answer.feature_id)
+
   answers.all(answer => answers.count(other => other.feature_id == answer.feature_id) == 1)
 }
 
@@ -16,6 +25,11 @@ pub fn Response.answer_for(self, feature_id: Str) -> Answer? {
   claim if result is some(found) { @answers.has(found) and found.feature_id == feature_id }
   claim if result is none {
     every answer in @answers { answer.feature_id != feature_id }
+  }
+
+  // So no answer is hidden behind another for the same feature.
+  claim every answer in @answers {
+    if answer.feature_id == feature_id { result == answer }
   }
 
   @answers.first_where(answer => answer.feature_id == feature_id)

@@ -14,14 +14,39 @@ fn Line.answer(self) -> Answer? {
 }
 
 // What the member has said: an answer for each line that has a rating.
-pub fn Sheet.answers(self) -> List<Answer> { @lines.filter_map(line => line.answer()) }
+pub fn Sheet.answers(self) -> List<Answer> {
+  claim @says(result)
+  claim every answer in result {
+    any line in @lines {
+      line.feature_id == answer.feature_id and line.rating is not none
+    }
+  }
+
+  claim result.sum(it => Int(it.points))
+    == @lines.sum(it => if it.rating is none { 0 } else { Int(it.points) })
+
+  @lines.filter_map(line => line.answer())
+}
+
+// Whether these are the sheet's rated lines, in order, with nothing added, dropped or changed.
+pub spec fn Sheet.says(self, answers: [Answer]) -> Bool {
+  answers.map(it => (it.feature_id, some(it.rating), it.points))
+    == @lines.filter(it => it.rating is not none).map(it => (it.feature_id, it.rating, it.points))
+}
+
+// The brief's rule for a response that counts. It goes by the lines alone, so that it shares no
+// helper with the check below.
+pub spec fn Sheet.counts(self) -> Bool {
+  only_on_rated = every line in @lines { line.points == 0 or line.rating is not none }
+  none_rated_twice = @lines.filter(it => it.rating is not none).all_distinct(it => it.feature_id)
+  @lines.sum(line => Int(line.points)) == 20 and only_on_rated and none_rated_twice
+}
 
 // Returns the response that a sheet makes, or tells the member why it doesn't count.
 pub fn Sheet.to_response(self, now: Moment) -> Response {
-  spec only_on_rated = every line in @lines { line.points == 0 or line.rating is not none }
-  claim succeeds
-    == (only_on_rated and @answers().sum(it => Int(it.points)) == 20 and has_no_repeats(@answers()))
+  claim succeeds == @counts()
   claim if succeeds { result.answers == @answers() }
+  claim if succeeds { @says(result.answers) and result.saved_at == now }
 
   if @lines.first_where(line => line.rating is none and line.points > 0) is some(unrated) {
     fail calls.invalid(

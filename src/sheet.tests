@@ -36,3 +36,10 @@ test "a feature can't be rated twice" {
   expect Sheet { lines: [line, line] }.to_response(Moment.epoch()) fails e
     and e.message == "Rate each feature only once."
 }
+
+test "a repeat is found wherever it is, and whatever it says" {
+  var sheet = sheet_of([(some(1), 20), (some(3), 0), (none, 0), (some(5), 0)])
+  (first, second) = each((0, 1), (0, 3), (1, 3))
+  sheet.lines[second].feature_id = "{first}"
+  expect sheet.to_response(Moment.epoch()) fails e and e.message == "Rate each feature only once."
+}
