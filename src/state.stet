@@ -44,11 +44,25 @@ pub FeatureIndexes is store.Indexes<Text, Feature> {
   }
 }
 
+// What's inside a saved response. Only claims can call this.
+pub spec fn opened(stored: Private<Response>) -> Response? {
+  stored.read(private_rows.read_as(stored.owner))
+}
+
+pub spec fn rates(stored: Private<Response>, feature_id: Str) -> Bool {
+  opened(stored) is some(response)
+    and any answer in response.answers { answer.feature_id == feature_id }
+}
+
 // `rated` has the ids of the features that a response rates.
 pub data ResponseIndexes { rated: store.Index<Text> }
 
 pub ResponseIndexes is store.Indexes<Text, Private<Response>> {
   fn add_keys(edit self, _member_id: Text, stored: Private<Response>) {
+    claim every id: Text {
+      @rated.has(id) == ((old @rated).has(id) or rates(stored, id))
+    }
+
     for answer in stored.read_for_index(@rated).answers { @rated.add(answer.feature_id) }
   }
 }
@@ -58,7 +72,6 @@ pub type State {
 
   // By user id. Show these to others, and not email addresses.
   pub names: store.Table<Text, UserName> = store.Table(),
-  // by id
 
   // By id.
   pub features: store.Table<Text, Feature, store.InMemory, FeatureIndexes> = store.Table(),
@@ -71,12 +84,32 @@ pub type State {
 pub State is store.Tables
 
 pub fn State.is_rated(self, feature_id: Str) -> Bool {
+  claim result == any member_id: Text {
+    @responses.row(member_id) is some(stored) and rates(stored, feature_id)
+  }
+
   @responses.count_by(it => it.rated, feature_id) > 0
 }
 
 pub fn State.is_asked_about(self, feature_id: Str) -> Bool {
+  claim result == (@features.row(feature_id)?.is_retired == false)
+
   @features.get(feature_id) is some(feature) and not feature.is_retired
 }
+
+// Whether every saved answer is about a feature that's there, so that none drops out of the
+// results.
+spec fn State.has_every_rated_feature(self) -> Bool {
+  every member_id: Text {
+    every id: Text {
+      if @responses.row(member_id) is some(stored) and rates(stored, id) {
+        @features.row(id) is not none
+      }
+    }
+  }
+}
+
+pub proof fn new_club_has_every_rated_feature() { claim State {}.has_every_rated_feature() }
 
 pub const database = saved_state.Database<State>.new()
 
@@ -136,5 +169,10 @@ pub State is saved_state.Stored {
 
     kept_meaning = tx.keeps_rule("a rated feature isn't renamed or deleted", same_meaning)
     proved require kept_meaning
+
+    // The harm that those two rules are there to stop. Only tests skip the proof (package.stet).
+    if not tx.skips_proof {
+      proved require if before.has_every_rated_feature() { after.has_every_rated_feature() }
+    }
   }
 }

@@ -68,3 +68,16 @@ test "only a manager can change the settings" {
   expect is_allowed("meg", manager, current => { current.club.anyone_may_join = false })
   expect not is_allowed("ann", current => { current.club.anyone_may_join = false })
 }
+
+test "every answer of a new response has to be about a current feature, even one with no points" {
+  other = each("parking", "pool", "no-such-feature")
+  var answers: List<Answer> = [Answer { feature_id: "showers", rating: 2, points: 20 }]
+  answers.insert(each(0, 1), Answer { feature_id: other, rating: 5, points: 0 })
+  response = Private("bo", Response { answers, saved_at: Moment.epoch() })
+  expect is_allowed("bo", current => current.responses.put("bo", response)) == (other == "parking")
+}
+
+test "a feature that nobody has rated can be deleted" {
+  id = each("parking", "pool")
+  expect is_allowed("meg", manager, current => current.features.remove(id))
+}
