@@ -3,7 +3,7 @@ import calls
 import server/backend { Staff, User }
 import server/private_rows
 import ./response { Response }
-import ./state { Feature, State }
+import ./state { Feature, State, opened }
 import ./tally { Tally }
 
 pub fn check_may_join(db: State) {
@@ -23,6 +23,9 @@ pub fn feature_to_change(db: State, _manager: Staff, id: Str) -> Feature {
 
 pub fn own_response(db: State, user: User) -> Response? {
   claim if result is not none { db.responses.row(user.id)?.owner == user.id }
+  claim if db.responses.row(user.id) is some(row) and row.owner == user.id {
+    result is not none and identical(result, opened(row))
+  }
 
   stored = try db.responses.get(user.id)
   stored.read(private_rows.read_as(user.id))

@@ -5,7 +5,7 @@ import server/private_rows { Private }
 import ./access
 import ./response { Response }
 import ./sheet { Line, Sheet }
-import ./state { Feature, State }
+import ./state { Feature, State, opened }
 
 // `saved_at` is none until they've responded. `retired` is what their saved response says of
 // features that are no longer on the sheet.
@@ -33,11 +33,47 @@ export query mine(user: User, db: State) -> MyResponse {
 
 // An Edit keeps a save that arrives late from undoing a newer one from another device.
 export mutation save(user: User, edit db: State, edit tx: Tx, change: Edit<Sheet>) -> Sheet {
+  // What's stored is what they sent, so nothing of their old response is left.
+  claim if succeeds {
+    change.over(mine(user, old db).sheet) returns sent and has_saved(db, tx.user_id, sent, tx.now)
+  }
+
+  // Unless it's out of date, it's accepted exactly when it counts and rates only what's listed.
+  claim if change.over(mine(user, old db).sheet) returns sent {
+    succeeds == (sent.counts() and rates_only_listed(old db, sent))
+  }
+
+  claim changes_only_response_of(old db, db, tx.user_id)
+
   replace_response(edit db, tx.user_id, change.over(mine(user, db).sheet), tx.now)
   mine(user, db).sheet
 }
 
+spec fn has_saved(db: State, member_id: Str, sent: Sheet, now: Moment) -> Bool {
+  stored = db.responses.row(member_id) else return false
+  response = opened(stored) else return false
+  stored.owner == member_id and sent.says(response.answers) and response.saved_at == now
+}
+
+// Each rating is of a current feature, under the name that it has now.
+spec fn rates_only_listed(db: State, sent: Sheet) -> Bool {
+  every line in sent.lines {
+    if line.rating is not none {
+      db.features.row(line.feature_id) is some(it) and not it.is_retired and it.name == line.name
+    }
+  }
+}
+
+spec fn changes_only_response_of(before: State, after: State, member_id: Str) -> Bool {
+  identical(after.features, before.features) and every other: Text {
+    other == member_id or identical(after.responses.row(other), before.responses.row(other))
+  }
+}
+
 fn replace_response(edit db: State, member_id: Str, sheet: Sheet, now: Moment) {
+  claim succeeds == (sheet.counts() and rates_only_listed(old db, sheet))
+  claim if succeeds { has_saved(db, member_id, sheet, now) }
+
   if sheet.lines.first_where(line => not is_current(db, line)) is some(gone) {
     fail calls.invalid("{gone.name} is no longer on the list. Move its points to another feature.")
   }
@@ -55,6 +91,14 @@ fn is_current(db: State, line: Line) -> Bool {
 }
 
 export mutation withdraw(user: User, edit db: State, edit tx: Tx, saved_at: Seen<Moment>) {
+  // It's refused only if they've saved again since they looked.
+  claim if access.own_response(old db, user) is some(response) {
+    succeeds == (response.saved_at == saved_at.value)
+      and (fails or db.responses.row(tx.user_id) is none)
+  }
+
+  claim changes_only_response_of(old db, db, tx.user_id)
+
   saved = access.own_response(db, user) else return
   saved_at.check_unchanged(saved.saved_at)
   db.responses.remove(tx.user_id)
