@@ -21,7 +21,15 @@ fn score_of(answers: [Answer]) -> Int {
 
 fn points_of(answers: [Answer]) -> Int { answers.sum(answer => Int(answer.points)) }
 
+spec fn points_at(answers: [Answer], rating: Int) -> Int {
+  answers.sum(it => if it.rating == rating { Int(it.points) } else { 0 })
+}
+
 fn band(answers: [Answer], rating: Rating) -> Band {
+  claim result.rating == rating and result.members == answers.count(it => it.rating == rating)
+  claim result.points == points_at(answers, rating)
+  claim result.score == result.points * (5 - rating)
+
   alike = answers.filter(answer => answer.rating == rating)
   Band { rating, members: alike.size, points: points_of(alike), score: score_of(alike) }
 }
@@ -39,17 +47,60 @@ spec fn points_given(response: Response, feature_id: Str) -> Int {
   response.answer_for(feature_id)?.points else 0
 }
 
+// This is 0 if they didn't rate it.
+spec fn rating_given(response: Response, feature_id: Str) -> Int {
+  if response.answer_for(feature_id) is some(answer) { answer.rating } else { 0 }
+}
+
+spec fn members_behind(responses: [Response], id: Str, rating: Int) -> Int {
+  responses.count(it => rating_given(it, id) == rating)
+}
+
+spec fn points_behind(responses: [Response], id: Str, rating: Int) -> Int {
+  responses.sum(it => if rating_given(it, id) == rating { points_given(it, id) } else { 0 })
+}
+
+// Whether this row of a feature's table adds up just the members who gave it `rating`.
+spec fn Band.adds_up(self, responses: [Response], id: Str, rating: Int) -> Bool {
+  @rating == rating
+    and @members == members_behind(responses, id, rating)
+    and @points == points_behind(responses, id, rating)
+    and @score == @points * (5 - rating)
+}
+
+// Whether every figure in this tally is right for these responses.
+pub spec fn Tally.adds_up(self, responses: [Response]) -> Bool {
+  id = @feature_id
+  @score == responses.sum(it => contribution(it, id))
+    and @points == responses.sum(it => points_given(it, id))
+    and @raters == responses.count(it => rating_given(it, id) > 0)
+    and @rating_total == responses.sum(it => rating_given(it, id))
+    and @complaints == responses.count(it => 1 <= rating_given(it, id) <= 2)
+    and @bands.size == 5
+    and every i in 0..5 { @bands[i].adds_up(responses, id, i + 1) }
+}
+
 pub fn add_up(responses: [Response], feature_id: Str) -> Tally {
-  claim result.score == responses.sum(response => contribution(response, feature_id))
-  claim result.points == responses.sum(response => points_given(response, feature_id))
+  claim result.feature_id == feature_id and result.adds_up(responses)
 
   // However many complain, a feature can't score more than the points behind it allow.
   claim 0 <= result.score <= 4 * result.points
+
+  // The average is never off the chart's scale, and a feature that has no dot has no points.
+  claim result.raters <= result.rating_total <= 5 * result.raters
+  claim result.points <= 20 * result.raters
 
   var answers = List<Answer>()
   for done, response in responses {
     invariant score_of(answers) == responses[..done].sum(it => contribution(it, feature_id))
     invariant points_of(answers) == responses[..done].sum(it => points_given(it, feature_id))
+    invariant answers.sum(it => Int(it.rating))
+      == responses[..done].sum(it => rating_given(it, feature_id))
+    invariant every rating in 1..=5 {
+      answers.count(it => it.rating == rating)
+          == members_behind(responses[..done], feature_id, rating)
+        and points_at(answers, rating) == points_behind(responses[..done], feature_id, rating)
+    }
 
     if response.answer_for(feature_id) is some(answer) { answers.push(answer) }
   }
@@ -62,6 +113,30 @@ pub fn add_up(responses: [Response], feature_id: Str) -> Tally {
     rating_total: answers.sum(answer => Int(answer.rating)),
     complaints: answers.count(answer => answer.rating <= 2),
     bands: ratings.map(rating => band(answers, rating)),
+  }
+}
+
+// A feature's table never disagrees with the totals above it.
+pub proof fn table_matches_totals(tally: Tally, responses: [Response]) {
+  require tally.adds_up(responses)
+
+  claim tally.bands.sum(it => it.members) == tally.raters
+  claim tally.bands.sum(it => it.points) == tally.points
+  claim tally.bands.sum(it => it.score) == tally.score
+
+  each_rater_is_in_one_row(responses, tally.feature_id)
+}
+
+proof fn each_rater_is_in_one_row(responses: [Response], id: Str) {
+  claim responses.count(it => rating_given(it, id) > 0)
+    == [1, 2, 3, 4, 5].sum(rating => members_behind(responses, id, rating))
+  claim responses.sum(it => points_given(it, id))
+    == [1, 2, 3, 4, 5].sum(rating => points_behind(responses, id, rating))
+  claim responses.sum(it => contribution(it, id))
+    == [1, 2, 3, 4, 5].sum(rating => points_behind(responses, id, rating) * (5 - rating))
+
+  if responses.size > 0 {
+    each_rater_is_in_one_row(responses[..responses.size - 1], id)
   }
 }
 
