@@ -14,6 +14,9 @@ pub fn check_may_join(db: State) {
 
 // Every member may see every feature. They come with their ids, in the manager's order.
 pub fn features(db: State) -> List<(Text, Feature)> {
+  claim is_permutation(result, db.features.entries())
+  claim every i in 1..result.size { result[i - 1].1.position <= result[i].1.position }
+
   db.features.all().to_list().sorted_by(((_, feature)) => feature.position)
 }
 
@@ -34,9 +37,19 @@ pub fn own_response(db: State, user: User) -> Response? {
 // Every member may see each feature's totals. This is the only way to other people's responses, and
 // nothing that it returns says whose they are.
 pub fn tallies(db: State, _member: User) -> List<Tally> {
+  // There's one for each feature, and it counts every saved response once.
+  claim result.map(it => it.feature_id) == features(db).map(((id, _)) => id)
+  claim is_permutation(result.map(it => it.feature_id), db.features.entries().map(((id, _)) => id))
+  claim every it in result { it.adds_up(db.saved_responses()) }
+
   responses = db.responses.all().values().map(stored => {
     copy (stored.read(private_rows.read_as(stored.owner)) else panic("its owner can read it"))
   })
 
-  features(db).map(((id, _)) => tally.add_up(responses, id))
+  prove identical(responses[..], db.saved_responses())
+  listed = features(db)
+  totals = listed.map(((id, _)) => tally.add_up(responses, id))
+  prove identical(totals.map(it => it.feature_id), listed.map(((id, _)) => id))
+  proof permutation_map(listed, db.features.entries(), ((id, _)) => id)
+  totals
 }

@@ -23,6 +23,14 @@ pub data Feature {
 
 pub data ManagedFeature { feature: Feature, is_rated: Bool }
 
+// Whether this is the saved feature that has its id.
+pub spec fn Feature.is_as_saved(self, db: State) -> Bool {
+  saved = db.features.row(@id) else return false
+  (@wording.name, @wording.description, @is_retired)
+      == (saved.name, saved.description, saved.is_retired)
+    and (@news.stage, @news.note, @stage_since) == (saved.stage, saved.note, saved.stage_since)
+}
+
 fn shown(id: Str, saved: state.Feature) -> Feature {
   Feature {
     id,
@@ -34,6 +42,9 @@ fn shown(id: Str, saved: state.Feature) -> Feature {
 }
 
 export query list(_user: User, db: State) -> List<Feature> {
+  claim succeeds and result.map(it => it.id) == access.features(db).map(((id, _)) => id)
+  claim succeeds and every feature in result { feature.is_as_saved(db) }
+
   access.features(db).map(((id, saved)) => shown(id, saved))
 }
 

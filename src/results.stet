@@ -15,21 +15,114 @@ pub data Retired { feature: Feature, tally: Tally }
 
 pub data Results { response_count: Int, entries: List<Entry>, retired: List<Retired> }
 
+// Whether this is a saved feature, beside its own figures from every saved response.
+spec fn belong_together(feature: Feature, tally: Tally, db: State) -> Bool {
+  feature.is_as_saved(db) and tally.feature_id == feature.id and tally.adds_up(db.saved_responses())
+}
+
+// The ids of the saved features that are retired, or of those that aren't.
+spec fn saved_ids(db: State, is_retired: Bool) -> [Text] {
+  db.features.entries()
+    .map(((id, _)) => id)
+    .filter(id => db.features.row(id)?.is_retired == is_retired)
+}
+
+// Whether the order, the places and the labels are right, going by these features alone.
+spec fn is_ranked(entries: [Entry]) -> Bool {
+  tallies = entries.map(it => it.tally)
+  is_in_order = every i in 1..entries.size { entries[i - 1].tally.score >= entries[i].tally.score }
+  is_in_order and every entry in entries {
+    entry.place == 1 + tallies.count(it => it.score > entry.tally.score)
+      and entry.verdict.fits(entry.tally, tallies.sum(it => it.points), tallies.size)
+  }
+}
+
 export query all(user: User, db: State) -> Results {
-  by_id = Map.of(features.list(user, db), feature => (feature.id, feature))
+  claim succeeds and result.response_count == db.saved_responses().size
+
+  // Each current feature is on the list once, and each retired one is below it once.
+  claim succeeds
+    and is_permutation(result.entries.map(it => it.feature.id), saved_ids(db, is_retired: false))
+  claim succeeds
+    and is_permutation(result.retired.map(it => it.feature.id), saved_ids(db, is_retired: true))
+
+  claim succeeds and every it in result.entries { belong_together(it.feature, it.tally, db) }
+  claim succeeds and every it in result.retired { belong_together(it.feature, it.tally, db) }
+  claim succeeds and is_ranked(result.entries)
+
+  by_id = features_by_id(user, db)
   tallies = access.tallies(db, user)
   current = tallies.filter(tally => not by_id[tally.feature_id].is_retired)
   retired = tallies.filter(tally => by_id[tally.feature_id].is_retired)
-  Results {
+  results = Results {
     response_count: db.responses.size(),
-    entries: ranking.rank(current).map(it => Entry {
-      feature: by_id[it.tally.feature_id],
-      place: it.place,
-      verdict: it.verdict,
-      tally: it.tally,
-    }),
+    entries: repair_list(current, by_id),
     retired: retired.map(tally => Retired { feature: by_id[tally.feature_id], tally }),
   }
+
+  proof picks_each_once(db, tallies, current, false)
+  proof picks_each_once(db, tallies, retired, true)
+  prove results.entries.map(it => it.feature.id)
+    == results.entries.map(it => it.tally).map(it => it.feature_id)
+  prove results.retired.map(it => it.feature.id) == retired.map(it => it.feature_id)
+  proof permutation_map(results.entries.map(it => it.tally), current, it => it.feature_id)
+  proof permutation_all(
+    results.entries.map(it => it.tally),
+    current,
+    it => it.adds_up(db.saved_responses()),
+  )
+  results
+}
+
+fn features_by_id(user: User, db: State) -> Map<Text, Feature> {
+  claim succeeds and every id, feature in result { feature.id == id and feature.is_as_saved(db) }
+
+  Map.of(features.list(user, db), feature => (feature.id, feature))
+}
+
+fn repair_list(current: [Tally], by_id: Map<Text, Feature>) -> List<Entry> {
+  claim is_permutation(result.map(it => it.tally), current)
+  claim every entry in result {
+    identical(by_id.get(entry.tally.feature_id), some(entry.feature))
+  }
+
+  claim is_ranked(result)
+
+  standings = ranking.rank(current)
+  entries = standings.map(it => Entry {
+    feature: by_id[it.tally.feature_id],
+    place: it.place,
+    verdict: it.verdict,
+    tally: it.tally,
+  })
+
+  spec tallies = entries.map(it => it.tally)
+  prove identical(tallies, standings.map(it => it.tally))
+  proof permutation_sum(tallies, current, it => it.points)
+  prove every score: Int {
+    tallies.count(it => it.score > score) == current.count(it => it.score > score)
+  }
+
+  entries
+}
+
+proof fn picks_each_once(db: State, tallies: [Tally], picked: [Tally], is_retired: Bool) {
+  require is_permutation(
+    tallies.map(it => it.feature_id),
+    db.features.entries().map(((id, _)) => id),
+  )
+  require identical(
+    picked,
+    tallies.filter(it => db.features.row(it.feature_id)?.is_retired == is_retired),
+  )
+
+  claim is_permutation(picked.map(it => it.feature_id), saved_ids(db, is_retired))
+
+  permutation_filter(
+    tallies.map(it => it.feature_id),
+    db.features.entries().map(((id, _)) => id),
+    id => db.features.row(id)?.is_retired == is_retired,
+  )
 }
 
 // A retired feature has no place or verdict.

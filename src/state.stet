@@ -83,6 +83,13 @@ pub type State {
 
 pub State is store.Tables
 
+// Each member's response, once.
+pub spec fn State.saved_responses(self) -> [Response] {
+  claim result.size == @responses.entries().size
+
+  @responses.entries().filter_map(((_, stored)) => opened(stored))
+}
+
 pub fn State.is_rated(self, feature_id: Str) -> Bool {
   claim result == any member_id: Text {
     @responses.row(member_id) is some(stored) and rates(stored, feature_id)
