@@ -16,7 +16,24 @@ fn line_for(feature_id: Str, feature: Feature, response: Response?) -> Line {
   Line { feature_id, name: feature.name, rating: answer?.rating, points: answer?.points else 0 }
 }
 
+// Whether a line has what this response says of its feature, and is blank if that's nothing.
+spec fn is_filled_from(line: Line, response: Response?) -> Bool {
+  if response?.answer_for(line.feature_id) is some(answer) {
+    line.rating == answer.rating and line.points == answer.points
+  } else {
+    line.rating is none and line.points == 0
+  }
+}
+
 export query mine(user: User, db: State) -> MyResponse {
+  // The form asks about just the current features, and has the caller's own answers.
+  claim succeeds
+    and result.sheet.lines.map(it => it.feature_id)
+      == access.features(db).filter(((_, it)) => not it.is_retired).map(((id, _)) => id)
+  claim succeeds and every line in result.sheet.lines + result.retired {
+    is_filled_from(line, access.own_response(db, user))
+  }
+
   saved = access.own_response(db, user)
   var lines = List<Line>(), retired = List<Line>()
   for (id, feature) in access.features(db) {

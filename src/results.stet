@@ -134,8 +134,29 @@ pub data Detail {
   own_answer: Answer?,
 }
 
+spec fn standing_in(results: Results, id: Str) -> (Int?, Verdict?) {
+  entry = results.entries.first_where(it => it.feature.id == id)
+  (entry?.place, entry?.verdict)
+}
+
 export query one(user: User, db: State, id: Text) -> Detail {
+  claim succeeds == (db.features.row(id) is not none)
+  claim if succeeds {
+    result.feature.id == id and belong_together(result.feature, result.tally, db)
+  }
+
+  claim if succeeds {
+    result.own_answer == access.own_response(db, user)?.answer_for(id)
+  }
+
+  // Its place and label are those on the repair list.
+  claim if succeeds and all(user, db) returns listed {
+    (result.place, result.verdict) == standing_in(listed, id)
+  }
+
   results = all(user, db)
+  proof is_found(db, id, results.entries.map(it => it.feature.id), false)
+  proof is_found(db, id, results.retired.map(it => it.feature.id), true)
   own_answer = access.own_response(db, user)?.answer_for(id)
   if results.entries.first_where(it => it.feature.id == id) is some(entry) {
     Entry { feature, tally, place, verdict } = entry
@@ -145,4 +166,15 @@ export query one(user: User, db: State, id: Text) -> Detail {
   retired = results.retired.first_where(it => it.feature.id == id)
     else fail calls.not_found("That feature isn't on the list.")
   Detail { feature: retired.feature, tally: retired.tally, own_answer }
+}
+
+proof fn is_found(db: State, id: Text, shown_ids: [Text], is_retired: Bool) {
+  require is_permutation(shown_ids, saved_ids(db, is_retired))
+
+  claim if db.features.row(id)?.is_retired == is_retired { shown_ids.has(id) }
+
+  if db.features.row(id)?.is_retired == is_retired {
+    prove db.features.entries().map(((key, _)) => key).has(id)
+    prove saved_ids(db, is_retired).has(id)
+  }
 }
