@@ -83,6 +83,9 @@ export mutation post_news(
   id: Text,
   change: Edit<News>,
 ) -> News {
+  // So news can't change a score.
+  claim identical(db.responses, old db.responses)
+
   var saved = access.feature_to_change(db, manager, id)
   news = change.over(shown(id, saved).news)
   if news.stage != saved.stage { saved.stage_since = tx.now }
@@ -101,6 +104,11 @@ export mutation move(manager: Staff, edit db: State, id: Text, before: Text?) {
 }
 
 export mutation set_retired(manager: Staff, edit db: State, seen: Seen<Feature>, is_retired: Bool) {
+  // It works whoever has rated the feature, and what they said stays.
+  claim succeeds == seen.value.is_as_saved(old db)
+  claim if succeeds { Feature { ..seen.value, is_retired }.is_as_saved(db) }
+  claim identical(db.responses, old db.responses)
+
   id = seen.value.id
   saved = access.feature_to_change(db, manager, id)
   seen.check_unchanged(shown(id, saved))
@@ -108,6 +116,10 @@ export mutation set_retired(manager: Staff, edit db: State, seen: Seen<Feature>,
 }
 
 export mutation delete(manager: Staff, edit db: State, seen: Seen<Feature>) {
+  // Only a rating, or a screen that's out of date, stops it.
+  claim succeeds == (seen.value.is_as_saved(old db) and not (old db).is_rated(seen.value.id))
+  claim if succeeds { db.features.row(seen.value.id) is none }
+
   id = seen.value.id
   saved = access.feature_to_change(db, manager, id)
   seen.check_unchanged(shown(id, saved))

@@ -143,7 +143,9 @@ pub State is saved_state.Stored {
     is_manager = tx.role >= Role.manager.rank()
 
     only_own_name = names.all_changes(before.names, (member_id, _, _) => member_id == tx.user_id)
-    tx.guard_rule("only a manager can set someone else's name", only_own_name or is_manager)
+    kept_names =
+      tx.keeps_rule("only a manager can set someone else's name", only_own_name or is_manager)
+    proved require kept_names
 
     kept_club =
       tx.keeps_rule("only a manager can change the settings", is_manager or club == before.club)
