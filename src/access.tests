@@ -2,9 +2,10 @@ import server/access_test { Customer }
 import server/scenarios { anonymous }
 import server/two_worlds
 import ./account { joined, signed_in }
+import ./features { remove, rename, retire }
 import ./main { play }
 import ./people { invited }
-import ./responses { open_gym, respond, saving }
+import ./responses { Mark, open_gym, respond, saving }
 
 // This fails if a member can see or change what's another's, or use what's only for managers. It
 // finds each export by itself.
@@ -47,6 +48,41 @@ test "neither a manager nor another member can tell whose a response is" with sc
       () => ann.post_call(complaint),
       () => bo.post_call(complaint),
     )
+
+    for outsider in [meg, cy] { respond(outsider, [("Showers", 1, 20)]) }
+  })
+}
+
+// Each feature has the same totals in both worlds. The two responses are swapped whole, or else
+// just what they say of the music is.
+test "nobody else can tell who said what, or which ratings go together" with scenarios {
+  set_time_limit(5m)
+  (harsh, kind): (Mark, Mark) = (("Showers", 1, 20), ("Showers", 4, 20))
+  (too_loud, just_right): (Mark, Mark) = (("Music", 2, 0), ("Music", 5, 0))
+  (anns, bos) = each((kind, harsh), (harsh, kind))
+  two_worlds.run(play, worlds => {
+    (meg, ann, bo, cy) = (open_gym(), joined("ann"), joined("bo"), invited("cy").0)
+    _ = worlds.secretly_either(
+      owner: ann,
+      outsiders: [meg, cy, anonymous()],
+      () => {
+        respond(bo, [kind, just_right])
+        ann.post_call(saving(ann, [harsh, too_loud]))
+      },
+      () => {
+        respond(bo, [bos, too_loud])
+        ann.post_call(saving(ann, [anns, just_right]))
+      },
+    )
+
+    retire(meg, "Music")
+    remove(meg, "Hours")
+
+    // A manager's refusals depend on the ratings, so they're compared too.
+    for name in ["Showers", "Music"] {
+      expect rename(meg, name, "Towels") fails e and e.message.contains("can't be renamed")
+      expect remove(meg, name) fails e and e.message.contains("can't be deleted")
+    }
 
     for outsider in [meg, cy] { respond(outsider, [("Showers", 1, 20)]) }
   })

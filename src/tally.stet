@@ -144,3 +144,20 @@ proof fn each_rater_is_in_one_row(responses: [Response], id: Str) {
 pub proof fn one_voice_each(response: Response, feature_id: Str) {
   claim 0 <= contribution(response, feature_id) <= 80
 }
+
+// Responses are saved in the order of their members' ids, so the order mustn't show in a tally.
+pub proof fn order_is_hidden(a: Tally, b: Tally, responses: [Response], shuffled: [Response]) {
+  require is_permutation(responses, shuffled)
+  require a.feature_id == b.feature_id and a.adds_up(responses) and b.adds_up(shuffled)
+
+  // This also fails if a Tally is given a field that `adds_up` leaves out.
+  claim a == b
+
+  id = a.feature_id
+  prove every rating in 1..=5 {
+    members_behind(responses, id, rating) == members_behind(shuffled, id, rating)
+      and points_behind(responses, id, rating) == points_behind(shuffled, id, rating)
+  }
+
+  prove every i in 0..5 { a.bands[i] == b.bands[i] }
+}
