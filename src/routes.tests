@@ -1,0 +1,169 @@
+// Runs generated actions on the real server and on a plain model of SPEC.md and NOTES.md, and
+// compares what everyone sees after each one. The model calls none of the server's code.
+import calls { Edit, Seen }
+import server/scenarios { TestClient, kill, start }
+import ../share/scale { Points, Rating }
+import ./account { joined, signed_in }
+import ./features { Wording, add_feature, feature_named }
+import ./main { play }
+import ./sheet { Line, Sheet }
+import ./tally { Tally }
+
+type Member = meg | ann | bo        // Meg is the manager.
+type Pick = Int where 0 <= it <= 3  // A position in the list of features, which wraps around.
+
+// The first feature gets `points`, and the next one gets the rest of the twenty.
+data Split { first: Pick, points: Points, ratings: (Rating, Rating) }
+
+type Action =
+  | save(Member, Split)
+  | withdraw(Member)
+  | add
+  | rename(Pick)
+  | delete(Pick)
+  | toggle_retired(Pick)
+  | move_last(Pick)
+  | restart
+
+type Actions = List<Action> where it.size <= 16
+
+data Listed { id: Text, name: Text, is_retired: Bool = false }
+data Said { member: Member, id: Text, rating: Rating, points: Points }
+data Model { listed: List<Listed> = [], said: List<Said> = [] }
+
+test "the server agrees with a plain model" (first: (Split, Split, Split), later: Actions)
+    with scenarios {
+  set_time_limit(2m)
+
+  // Everyone responds first, so that even a short list of actions has something to disturb.
+  opening: List<Action> = [
+    :add,
+    :add,
+    :add,
+    :add,
+    :save(:meg, first.0),
+    :save(:ann, first.1),
+    :save(:bo, first.2),
+  ]
+  play(() => {
+    clients = [signed_in("meg"), joined("ann"), joined("bo")]
+    var model = Model {}
+    for step, action in opening + later {
+      model.take_step(clients, action, new_name: "Court {step}")
+      for member in Member.all { model.compare(member, clients[Int(member)]) }
+    }
+  })
+}
+
+fn Model.picked(self, pick: Int) -> Int { pick % @listed.size }
+
+fn Model.is_rated(self, id: Str) -> Bool { @said.any(it => it.id == id) }
+
+fn Model.take_step(edit self, clients: [TestClient], action: Action, new_name: Text) {
+  meg = clients[Int(Member.meg)]
+  match action {
+    :save(member, split) => @save(member, clients[Int(member)], split)
+    :withdraw(member) => {
+      client = clients[Int(member)]
+      saved_at = client.send(Server.responses.mine()).saved_at else Moment.epoch()
+      client.send(Server.responses.withdraw(Seen.of(saved_at)))
+      @said.retain(it => it.member != member)
+    }
+    :add => @listed.push(Listed { id: add_feature(meg, new_name), name: new_name })
+    :rename(pick) => {
+      at = @picked(pick)
+      seen = feature_named(meg, @listed[at].name)
+      renaming = Server.features.reword(seen.id, Edit.of(seen.wording, Wording { name: new_name }))
+      if @is_rated(seen.id) {
+        expect meg.send(renaming) fails e and e.message.contains("can't be renamed")
+      } else {
+        _ = meg.send(renaming)
+        @listed[at].name = new_name
+      }
+    }
+    // Two features are always left, for a Split to use.
+    :delete(pick) => if @listed.size > 2 {
+      at = @picked(pick)
+      deleting = Server.features.delete(Seen.of(feature_named(meg, @listed[at].name)))
+      if @is_rated(@listed[at].id) {
+        expect meg.send(deleting) fails e and e.message.contains("can't be deleted")
+      } else {
+        meg.send(deleting)
+        @listed.remove(at)
+      }
+    }
+    :toggle_retired(pick) => {
+      edit it = @listed[@picked(pick)]
+      it.is_retired = not it.is_retired
+      meg.send(Server.features.set_retired(Seen.of(feature_named(meg, it.name)), it.is_retired))
+    }
+    :move_last(pick) => {
+      moved = @listed.remove(@picked(pick))
+      meg.send(Server.features.move(moved.id, none))
+      @listed.push(moved)
+    }
+    :restart => {
+      kill()
+      start([])
+    }
+  }
+}
+
+fn Model.save(edit self, member: Member, client: TestClient, split: Split) {
+  (first, next) = (@listed[@picked(split.first)], @listed[@picked(split.first + 1)])
+  marks = [(first, split.ratings.0, Int(split.points)), (next, split.ratings.1, 20 - split.points)]
+  lines =
+    marks.map(((it, rating, points)) => Line { feature_id: it.id, name: it.name, rating, points })
+  seen = client.send(Server.responses.mine()).sheet
+  saving = Server.responses.save(Edit.of(seen, Sheet { lines }))
+  if first.is_retired or next.is_retired {
+    expect client.send(saving) fails e and e.message.contains("no longer on the list")
+    return
+  }
+
+  _ = client.send(saving)
+  @said.retain(it => it.member != member)
+  for (it, rating, points) in marks { @said.push(Said { member, id: it.id, rating, points }) }
+}
+
+fn Model.score(self, id: Str) -> Int {
+  @said.filter(it => it.id == id).sum(it => it.points * (5 - it.rating))
+}
+
+fn Model.compare(self, member: Member, client: TestClient) {
+  shown = client.send(Server.results.all())
+  current = @listed.filter(it => not it.is_retired)
+  expect shown.response_count == Member.all.count(who => @said.any(it => it.member == who))
+  expect shown.entries.map(it => Text(it.feature.wording.name))
+    == current.sorted_by(it => -@score(it.id)).map(it => it.name)
+  expect shown.retired.map(it => it.feature.id)
+    == @listed.filter(it => it.is_retired).map(it => it.id)
+  for it in shown.retired { @compare_tally(it.feature.id, it.tally) }
+  for entry in shown.entries {
+    @compare_tally(entry.feature.id, entry.tally)
+    expect entry.place == 1 + current.count(it => @score(it.id) > @score(entry.feature.id))
+  }
+
+  mine = client.send(Server.responses.mine())
+  expect mine.sheet.lines == current.map(it => @line(member, it))
+  expect mine.retired == @listed
+    .filter(it => it.is_retired)
+    .map(it => @line(member, it))
+    .filter(it => it.rating is not none)
+}
+
+fn Model.line(self, member: Member, feature: Listed) -> Line {
+  said = @said.first_where(it => it.member == member and it.id == feature.id)
+  Line {
+    feature_id: feature.id,
+    name: feature.name,
+    rating: said?.rating,
+    points: said?.points else 0,
+  }
+}
+
+fn Model.compare_tally(self, id: Str, tally: Tally) {
+  said = @said.filter(it => it.id == id)
+  expect tally.score == @score(id) and tally.points == said.sum(it => Int(it.points))
+  expect tally.raters == said.size and tally.rating_total == said.sum(it => Int(it.rating))
+}
