@@ -1,3 +1,4 @@
+import tasks
 import test_tabs { css, open_tab }
 import server/scenarios { TestClient, anonymous, checkpoint }
 import ./account { mailed_code, signed_in }
@@ -62,5 +63,21 @@ test "a manager can disable another, even the first, but not themselves" with sc
     ann.send(Server.people.set_disabled(id_of(ann, "meg"), true))
     expect first.send(Server.people.list()) fails e and e.kind is :signed_out
     expect ann.send(Server.people.set_disabled(ann_id, true)) fails e and e.kind is :forbidden
+  })
+}
+
+test "if two managers remove each other at once, one is left" with scenarios {
+  play(() => {
+    ((ann, ann_id), meg) = (invited("ann", :manager), signed_in("meg"))
+    (managers, targets) = ([ann, meg], [id_of(meg, "meg"), ann_id])
+    is_demotion = each(true, false)
+    replies = simulate(only: [], () => tasks.map_index(2, i => if is_demotion {
+      managers[i].post_call(Server.people.set_role(targets[i], :member))
+    } else {
+      managers[i].post_call(Server.people.set_disabled(targets[i], true))
+    }))
+
+    expect replies.count(it => it.status() == 200) == 1 and replies.all(it => it.status() < 500)
+    expect managers.count(it => it.post_call(Server.people.list()).status() == 200) == 1
   })
 }
