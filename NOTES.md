@@ -37,4 +37,4 @@ The repair list:
 - A manager can mark a repair planned, under way or fixed, with a note of up to 500 characters. That never changes a score. Members who rated it before it was fixed are asked to look again, until they next save.
 - If a member's response or the list of features changes while they're editing, their first Save is stopped so that they can look again. A feature that has gone leaves their form, and its points come back.
 - On the chart, features with the same figures share a dot, an unrated one has none, and a name is left off if there's no room for it.
-- A new club is called "Our club", and anyone can join it.
+- A new club is called "Our club", and anyone can join it. Making it invitation only also stops anyone who is partway through joining.

@@ -1,5 +1,6 @@
 // Who may see and do what. An export that takes `Staff` is already closed to all but managers.
 import calls
+import error
 import server/backend { Staff, User }
 import server/private_rows
 import ./response { Response }
@@ -8,7 +9,7 @@ import ./tally { Tally }
 
 pub fn check_may_join(db: State) {
   if not db.club.anyone_may_join {
-    fail calls.forbidden("You need an invitation to join. Ask the manager for one.")
+    fail error.forbidden("You need an invitation to join. Ask the manager for one.")
   }
 }
 

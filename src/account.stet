@@ -31,6 +31,8 @@ export mutation join(
   access.check_may_join(database.state())
   account_mail.check_can_send()
   backend.sign_up_with_code(edit session, email, password, code, database, (draft, user) => {
+    // A manager may have closed the club while the password was being hashed.
+    access.check_may_join(draft.state)
     draft.state.names.insert(user.id, name)
   })
 }
