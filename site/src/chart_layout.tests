@@ -18,3 +18,45 @@ test "a label moves to stay in the plot, and off its neighbor" {
   expect plot.contains(hours.area()) and not hours.area().overlaps(rooms.area())
   expect rooms.text == "Changing rooms and l…" and rooms.anchor is :end
 }
+
+test "the scale starts at 0 and reaches the most points, in a few even steps" (most: u32) {
+  ticks = ticks_up_to(most)
+  expect 2 <= ticks.size <= 6 and ticks[ticks.size - 1] >= most and ticks[1] > 0
+  for i, tick in ticks { expect tick == i * ticks[1] }
+}
+
+// These are few, so that dots often meet.
+type HalfMarks = Int where 2 <= it <= 10
+type FewPoints = Int where 0 <= it <= 20
+
+test "each feature is on one dot, inside the plot, and no label covers anything" (
+  figures: List<(HalfMarks, FewPoints)>,
+) {
+  spots = figures.map(((halves, points)) => spot("Opening hours", F64(halves) / 2.0, points))
+  dots = place_dots(spots, 20)
+  expect dots.flat_map(dot => dot.spots).sorted() == List.filled_by(spots.size, i => Int(i))
+  expect dots.size == Set.of(figures).size
+
+  circles = dots.map(dot => Area.around(dot.x, dot.y, 20.0, 20.0))
+  expect circles.all(circle => plot.contains(circle))
+
+  // Each half mark is 46 wide, from x = 70 for a 1. Each point is 16.4 high, from y = 370.
+  for dot in dots {
+    for (halves, points) in dot.spots.map(i => figures[i]) {
+      expect (dot.x - (70.0 + 46.0 * F64(halves - 2))).abs() < 0.001
+      expect (dot.y - (370.0 - 16.4 * F64(points))).abs() < 0.001
+    }
+  }
+
+  labels = dots.filter_map(dot => dot.label?.area())
+  for i, label in labels {
+    expect plot.contains(label) and not circles.any(it => it.overlaps(label))
+    expect not labels[..i].any(it => it.overlaps(label))
+  }
+}
+
+test "a name is left off if its dot is hemmed in" {
+  around = [spot("Pool", 2.0, 0), spot("Sauna", 1.0, 1), spot("Music", 1.0, 2)]
+  expect place_dots([spot("Changing rooms", 1.0, 0)], 20)[0].label is not none
+  expect place_dots([spot("Changing rooms", 1.0, 0)] + around, 20)[0].label is none
+}
