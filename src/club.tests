@@ -20,6 +20,13 @@ test "a newcomer sees the club's name, and joins" with test_tabs {
   })
 }
 
+test "a new club is called Our club, and is open" {
+  play(() => {
+    expect anonymous().send(Server.club.about())
+      == Settings { name: "Our club", anyone_may_join: true }
+  })
+}
+
 test "an invitation-only club refuses strangers, even one who already has a code" with test_tabs {
   play(() => {
     since = checkpoint()

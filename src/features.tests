@@ -168,3 +168,44 @@ test "a direct call can't put points on a retired feature" {
       and e.message.starts_with("Music is no longer on the list.")
   })
 }
+
+test "a retired feature keeps its name from a new or a renamed one, whatever the case" {
+  play(() => {
+    meg = open_gym()
+    _ = add_feature(meg, "Café")
+    retire(meg, "Café")
+    taken = "There's already a feature called “Café”."
+    expect add_feature(meg, "CAFÉ") fails e and e.message == taken
+    expect rename(meg, "Music", " café ") fails e and e.message == taken
+  })
+}
+
+test "a rated feature's description can be edited, which changes nothing else" {
+  play(() => {
+    (meg, _) = surveyed_gym()
+    retire(meg, "Music")
+    post_stage(meg, "Music", :planned)
+    (before, music) = (meg.send(Server.features.list()), feature_named(meg, "Music"))
+    wording = Wording { name: "Music", description: "In the weights room" }
+    _ = meg.send(Server.features.reword(music.id, Edit.of(music.wording, wording)))
+    expect music.is_retired
+    expect meg.send(Server.features.list())
+      == before.map(it => if it == music { Feature { ..it, wording } } else { it })
+  })
+}
+
+fn post_stage(manager: TestClient, name: Str, stage: Stage) {
+  feature = feature_named(manager, name)
+  _ = manager.send(Server.features.post_news(feature.id, Edit.of(feature.news, News { stage })))
+}
+
+test "nobody is asked to look again until the repair is done" with test_tabs {
+  play(() => {
+    (meg, ann) = surveyed_gym()
+    wait(1h)
+    for stage in [Stage.planned, :under_way, :fixed, :no_plans] {
+      post_stage(meg, "Showers", stage)
+      expect ann.open_tab("/").is_visible("Update your ratings") == (stage is :fixed)
+    }
+  })
+}

@@ -74,6 +74,22 @@ test "a direct call can't rate a made-up feature, or come from a visitor" {
   })
 }
 
+test "a hand-made request can't use a rating that's off the scale, or negative points" {
+  play(() => {
+    (_, ann) = (open_gym(), joined("ann"))
+    call = saving(ann, [("Showers", 1, 11), ("Parking", 2, 6), ("Music", 3, 3)])
+    forged = each(
+      call.body.replace(`"rating":1`, `"rating":0`),
+      call.body.replace(`"rating":1`, `"rating":6`),
+      // These still come to twenty.
+      call.body.replace(`"points":11`, `"points":19`).replace(`"points":3`, `"points":-5`),
+    )
+
+    expect ann.send(ExportCall { ..call, body: forged }) fails e and e.kind is :invalid
+    expect saved_marks(ann).is_empty() and ann.send(call) succeeds
+  })
+}
+
 test "a save or a withdrawal that arrives late doesn't undo a newer response" {
   play(() => {
     (_, ann) = (open_gym(), joined("ann"))

@@ -74,6 +74,8 @@ test "the list says so when there's nothing to rate, count or fix" with test_tab
 test "a visitor can't see the results" {
   play(() => {
     expect anonymous().send(Server.results.all()) fails e and e.kind is :signed_out
+    id = add_feature(signed_in("meg"), "Sauna")
+    expect anonymous().send(Server.results.one(id)) fails e and e.kind is :signed_out
   })
 }
 

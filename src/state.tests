@@ -81,3 +81,9 @@ test "a feature that nobody has rated can be deleted" {
   id = each("parking", "pool")
   expect is_allowed("meg", manager, current => current.features.remove(id))
 }
+
+test "the limits on a name, a description and a note count characters" {
+  expect FeatureName.of("é".repeat(40)) is not none and FeatureName.of("e".repeat(41)) is none
+  expect Description.of("é".repeat(140)) is not none and Description.of("e".repeat(141)) is none
+  expect Note.of("é".repeat(500)) is not none and Note.of("e".repeat(501)) is none
+}
