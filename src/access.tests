@@ -1,5 +1,5 @@
 import server/access_test { Customer }
-import server/scenarios { anonymous }
+import server/scenarios { TestClient, anonymous }
 import server/two_worlds
 import ./account { joined, signed_in }
 import ./features { remove, rename, retire }
@@ -49,6 +49,7 @@ test "neither a manager nor another member can tell whose a response is" with sc
       () => bo.post_call(complaint),
     )
 
+    draw_refusals(meg, "Showers")
     for outsider in [meg, cy] { respond(outsider, [("Showers", 1, 20)]) }
   })
 }
@@ -77,15 +78,15 @@ test "nobody else can tell who said what, or which ratings go together" with sce
 
     retire(meg, "Music")
     remove(meg, "Hours")
-
-    // A manager's refusals depend on the ratings, so they're compared too.
-    for name in ["Showers", "Music"] {
-      expect rename(meg, name, "Towels") fails e and e.message.contains("can't be renamed")
-      expect remove(meg, name) fails e and e.message.contains("can't be deleted")
-    }
-
+    for name in ["Showers", "Music"] { draw_refusals(meg, name) }
     for outsider in [meg, cy] { respond(outsider, [("Showers", 1, 20)]) }
   })
+}
+
+// These refusals depend on the ratings, and two_worlds doesn't come on them by itself.
+fn draw_refusals(manager: TestClient, rated: Str) {
+  expect rename(manager, rated, "Towels") fails e and e.message.contains("can't be renamed")
+  expect remove(manager, rated) fails e and e.message.contains("can't be deleted")
 }
 
 fn play_in_gym(scene: fn()) {
