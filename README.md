@@ -9,21 +9,41 @@ Open http://127.0.0.1:8081, sign in as that manager, and list some features. Mem
 NOTES.md has the rules and the open questions. To read the code, start with src/response.stet, src/state.stet and src/tally.stet. The page is in site/.
 
 ## How sure it is
-**Proved,** trusting Stet's store and sign-in:
-- No call can add, change or remove someone else's response, even a manager's.
-- Only a manager can change the features or the settings.
-- A feature that's found to have a rating can't be renamed or deleted, and a new response rates only features that are found to be current. Those two lookups are only tested.
-- The check on a filled-in form passes exactly when its answers spend twenty points, no points are on an unrated feature, and no repeat is found. Reading the answers off the form and finding repeats are only tested.
-- A feature's score and points are the right sums of the responses that are counted. One response adds from 0 to 80 to a score, and a feature with no points scores 0 however many complain.
-- Ranking loses no feature, puts higher scores first, and gives equal scores the same place.
+**Proved of every change,** including any that's added later (src/state.stet):
+- Nobody can add, change or remove someone else's response, and nor can a manager.
+- Only a manager can change the features, the settings or someone else's name.
+- A feature that any saved response rates can't be renamed or deleted. A new response rates only features that are listed and not retired. So no change leaves an answer without its feature.
 
-**Checked whenever a response is made or loaded:** it spends twenty points, and rates nothing twice.
+**Proved of responses** (src/responses.stet, src/sheet.stet and src/response.stet):
+- Every response spends exactly twenty points, has ratings from 1 to 5, and rates nothing twice.
+- A save from an up-to-date form is accepted exactly when it spends twenty points, all on rated features, rates nothing twice, and rates only current features under their present names.
+- What's then stored is just the ratings and points that were sent, so nothing of the old response is left.
+- Withdrawing removes your response, and is refused only if its time of saving isn't the one that you saw.
+- Your form is sent just the current features, with your own saved answers.
+
+**Proved of the results,** from the saved rows to what the server returns (src/results.stet, src/tally.stet and src/ranking.stet):
+- Each current feature is on the list once, and each retired one is below it once, with its own figures.
+- Those figures count every saved response once. That covers the score, the points, the number of raters, the total of their ratings, the complaints, and each row of the feature's table. The rows add up to the totals.
+- Higher scores come first, equal scores share a place, and each label is the one that NOTES.md gives.
+- A feature's own page gets the same figures, place and label.
+- One response adds from 0 to 80 to a score. A feature with no points scores 0 however many complain, and a minor gripe always has fewer points than a real problem.
+- A feature's figures are the same whichever member gave which response.
+
+**Proved of a manager's work** (src/features.stet): from an up-to-date screen, any feature can be retired or brought back, and any unrated one deleted. Retiring one or posting news changes no response.
+
+**Where the proofs stop:**
+- They trust Stet's store, its sign-in to say who is calling, and its `Edit` to hand over what was sent and to spot a form that's out of date.
+- They cover the server's functions, for calls that return. They don't cover the network, the page, or a panic, as when a sum overflows.
+- The rules on changes say nothing of rows that another release saved, or that an upgrade converts.
+
+**Checked at run time:** a response that's loaded spends twenty points and rates nothing twice. Ratings, points and texts in a request are within their limits. No two features have the same name.
 
 **Only tested:**
-- A new response replaces the old one completely, also through lost replies, races and crashes.
-- Every saved response is counted, and the list, the averages, the labels and the chart match answers worked out by hand.
-- No reply says whose a response is, and visitors see no results. The compiler limits which functions can open a saved response. Responses aren't anonymous to whoever runs the server.
-- Accounts, invitations and everything on the page.
+- Saving through lost replies, races and crashes. src/routes.tests also compares the whole server with a plain model, on generated actions.
+- No reply or refusal says who has responded, who said what, or which ratings go together, beyond what the totals show. Visitors see no results. The compiler limits which functions can open a saved response. Responses aren't anonymous to whoever runs the server.
+- Adding, rewording and ordering features, and what news is saved. The form and tied features follow the manager's order.
+- Accounts, invitations, and closing the club to newcomers.
+- Everything on the page. That includes the averages, which it works out from the proved totals, the chart, and asking members to look again.
 
 ## Stet's parts
 The page uses the starter's look, data_table, sortable, icons, dialog, menus, toasts and tooltips. The repair list and the response form aren't data tables, since neither should be sorted or paged: one is a ranking, and the other a form. Stet has no chart, so that's plain SVG.
