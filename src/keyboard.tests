@@ -24,3 +24,28 @@ test "an arrow key at the end of one feature's ratings leaves the next feature a
     expect tab.is_checked("Music: 3, Okay") and tab.value("Points for Music") == "6"
   })
 }
+
+const names: List<Text> = ["Showers", "Parking", "Music", "Hours"]
+const choices: List<Text> = ["Don't use", "1 Awful", "2 Poor", "3 Okay", "4 Good", "5 Great"]
+
+test "each arrow key goes round one feature's choices, and changes no other feature" {
+  set_time_limit(2m)
+  play(() => {
+    (_, ann) = (open_gym(), joined("ann"))
+    respond(ann, [("Showers", 1, 2), ("Parking", 2, 4), ("Music", 4, 6), ("Hours", 5, 8)])
+    var chosen = [1, 2, 4, 5], points = [2, 4, 6, 8]
+    tab = open_form(ann)
+    for row in 0..names.size {
+      tab.focus(css(".line:nth-of-type({row + 1}) :checked"))
+      for (key, step) in [("right", 1), ("left", -1), ("down", 1), ("up", -1)] {
+        for _ in choices {
+          tab.press(key)
+          chosen[row] = (chosen[row] + step).floor_mod(choices.size)
+          if chosen[row] == 0 { points[row] = 0 }
+          expect tab.texts(css(".ratings label:has(:checked)")) == chosen.map(it => choices[it])
+          expect names.map(it => tab.value("Points for {it}")) == points.map(it => Text("{it}"))
+        }
+      }
+    }
+  })
+}
