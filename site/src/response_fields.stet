@@ -17,6 +17,9 @@ pub view LineFields(edit line: Draft<Line>, left: Int, children: view()) {
   live is_rated = @line.rating.value() is not none
   live points = typed_points(@line)
 
+  // A browser's arrow keys move among the radio buttons that share a name.
+  live group: HtmlName = "rating-{@line.feature_id.text()}"
+
   fn add_points(count: Int) { @line.points.set((@points + count).clamp(0, budget)) }
 
   fn clear() {
@@ -36,6 +39,7 @@ pub view LineFields(edit line: Draft<Line>, left: Int, children: view()) {
       <label class="unused">
         <input
           type="radio"
+          name={@group}
           aria-label="{@name}: don't use"
           checked={not @is_rated}
           on.change={clear()}
@@ -46,6 +50,7 @@ pub view LineFields(edit line: Draft<Line>, left: Int, children: view()) {
         <label class="rating-{rating}">
           <input
             type="radio"
+            name={@group}
             aria-label="{@name}: {rating}, {rating_word(rating)}"
             value={rating}
             checked={edit @line.rating}
