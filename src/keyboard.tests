@@ -2,6 +2,7 @@
 import test_tabs { BrowserTab, css }
 import server/scenarios { TestClient }
 import ./account { joined }
+import ./features { add_feature }
 import ./main { play }
 import ./responses { open_gym, respond }
 
@@ -47,5 +48,21 @@ test "each arrow key goes round one feature's choices, and changes no other feat
         }
       }
     }
+  })
+}
+
+// Returns the manager of a gym whose form is taller than the window.
+fn large_gym() -> TestClient {
+  meg = open_gym()
+  for court in 1..=8 { _ = add_feature(meg, "Court {court}") }
+  meg
+}
+
+test "Tab doesn't leave the focus behind the Save bar" {
+  play(() => {
+    tab = open_form(large_gym())
+    tab.press_in("Points for Court 3", "tab")
+    expect tab.is_focused("Court 4: don't use")
+    expect not tab.bounding_box(css(":focus")).overlaps(tab.bounding_box(css(".save-bar")))
   })
 }
