@@ -66,3 +66,27 @@ test "Tab doesn't leave the focus behind the Save bar" {
     expect not tab.bounding_box(css(":focus")).overlaps(tab.bounding_box(css(".save-bar")))
   })
 }
+
+test "nothing covers a control that Tab reaches, in either direction and at any width" {
+  set_time_limit(2m)
+  (width, is_refused) = (each(1280, 390), each(false, true))
+  play(() => {
+    tab = open_form(large_gym())
+    tab.resize(width, 800)
+    if is_refused {
+      tab.type("Points for Music", "20")
+      tab.click("Save response")
+      expect tab.is_visible(css(".form-error"))
+    }
+
+    tab.focus("Showers: don't use")
+    for (key, last) in [("tab", "Points for Court 8"), ("shift+tab", "Showers: don't use")] {
+      while not tab.is_focused(last) {
+        tab.press(key)
+        focused = tab.bounding_box(css(":focus"))
+        expect not tab.bounding_boxes(css(".save-bar, .form-error, .shell > header, nav"))
+          .any(it => it.overlaps(focused))
+      }
+    }
+  })
+}
