@@ -13,6 +13,9 @@
   --rating-5: light-dark(#16784f, #5fd0a0);
 }
 
+/* So that the browser scrolls a control clear of the header when it gets the focus. */
+html { scroll-padding-top: 5rem }
+
 .rating-1 { --tone: var(--rating-1) }
 .rating-2 { --tone: var(--rating-2) }
 .rating-3 { --tone: var(--rating-3) }

@@ -19,6 +19,9 @@
 /* A refusal stays in view, just above the button that was pressed. */
 .response > :global(.form-error) { position: sticky; bottom: calc(var(--lift) + 4.75rem); background: color-mix(in srgb, var(--rating-1) 12%, var(--card)) }
 
+/* So that the browser scrolls a control clear of the bar and a refusal when it gets the focus. */
+:global(html):has(.save-bar) { scroll-padding-bottom: min(15rem, 50%) }
+
 /* On a phone, the nav is along the bottom. */
 @media (width < 48rem) {
   .response { --lift: 4rem }
