@@ -183,3 +183,18 @@ test "points that are typed for an unrated feature are pointed out, and refused"
     expect saved_marks(ann).is_empty()
   })
 }
+
+test "the purse counts a number however the member's keyboard writes it" with test_tabs {
+  (five, twenty_five) = each(("５", "２５"), ("٥", "٢٥"), ("5\u{a0}", "\u{a0}25"))
+  play(() => {
+    (_, ann) = (open_gym(), joined("ann"))
+    tab = ann.open_tab("/respond")
+    fill_in(tab, [("Showers", 2, 15), ("Music", 1, 0)])
+    tab.type("Points for Music", twenty_five)
+    expect tab.texts(css(".purse")) == ["20 points too many"]
+    tab.type("Points for Music", five)
+    expect tab.texts(css(".purse")) == ["All 20 points spent"]
+    tab.click("Save response")
+    expect saved_marks(ann) == [("Showers", 2, 15), ("Music", 1, 5)]
+  })
+}
