@@ -189,9 +189,12 @@ test "the purse counts a number however the member's keyboard writes it" with te
   play(() => {
     (_, ann) = (open_gym(), joined("ann"))
     tab = ann.open_tab("/respond")
-    fill_in(tab, [("Showers", 2, 15), ("Music", 1, 0)])
+    fill_in(tab, [("Showers", 2, 20), ("Music", 1, 0)])
     tab.type("Points for Music", twenty_five)
-    expect tab.texts(css(".purse")) == ["20 points too many"]
+    tab.click("Save response")
+    expect tab.is_visible("Give from 0 to 20 points.") and saved_marks(ann).is_empty()
+
+    tab.type("Points for Showers", "15")
     tab.type("Points for Music", five)
     expect tab.texts(css(".purse")) == ["All 20 points spent"]
     tab.click("Save response")

@@ -4,8 +4,10 @@ import icons { Icon }
 import ../../share/scale { budget, rating_word, ratings }
 import ../../src/sheet { Line }
 
-// This counts a number that's over the budget too, so that the purse can say by how much.
+// The points that Save would send. If the field refuses a number for being over the budget, this
+// counts that too, so that the purse can say by how much.
 pub fn typed_points(line: Draft<Line>) -> Int {
+  if line.points.value() is some(points) { return points }
   number = line.points.text().trim().to_int() else return 0
   number.clamp(0, 999)
 }
