@@ -3,7 +3,7 @@ import test_tabs { BrowserTab, css }
 import server/scenarios { TestClient, anonymous, wait }
 import ../share/scale { Points, Rating, rating_word }
 import ./account { joined, signed_in }
-import ./features { add_feature }
+import ./features { add_feature, retire }
 import ./main { play }
 
 with scenarios
@@ -199,5 +199,15 @@ test "the purse counts a number however the member's keyboard writes it" with te
     expect tab.texts(css(".purse")) == ["All 20 points spent"]
     tab.click("Save response")
     expect saved_marks(ann) == [("Showers", 2, 15), ("Music", 1, 5)]
+  })
+}
+
+test "a member is told before a save drops a rating that had no points" with test_tabs {
+  play(() => {
+    (meg, ann) = (open_gym(), joined("ann"))
+    respond(ann, [("Showers", 2, 20), ("Music", 1, 0)])
+    retire(meg, "Music")
+    expect ann.open_tab("/respond").texts(css(".alert"))
+      == ["Music has been retired. Your rating of it counts until you save a new response."]
   })
 }
