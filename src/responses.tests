@@ -211,3 +211,23 @@ test "a member is told before a save drops a rating that had no points" with tes
       == ["Music has been retired. Your rating of it counts until you save a new response."]
   })
 }
+
+test "the form warns of just the ratings that saving it would drop" with test_tabs {
+  points: Points = each(0, 1, 20)
+  retired = ["Showers", "Music", "Hours"].filter(_ => each(false, true))
+  play(() => {
+    (meg, ann) = (open_gym(), joined("ann"))
+    before: List<Mark> = [("Showers", 2, 20 - points), ("Parking", 3, 0), ("Music", 1, points)]
+    respond(ann, before)
+    for name in retired { retire(meg, name) }
+    tab = ann.open_tab("/respond")
+    warned_of = tab.texts(css(".alert")).map(it => Text(it.cut(' ').0))
+
+    freed = before.filter(it => retired.has(it.0)).sum(it => Int(it.2))
+    tab.type("Points for Parking", "{freed}")
+    tab.click("Save response")
+    kept = saved_marks(ann).map(it => it.0)
+    expect tab.address() == "/"
+    expect warned_of == before.map(it => it.0).filter(name => not kept.has(name))
+  })
+}
