@@ -27,9 +27,13 @@ view ResponseScreen() at "/respond" in Shell {
     </hgroup>
     if @mine.saved_at is some(saved_at) { <SavedNote saved_at={saved_at}/> }
   </header>
-  for line in @mine.retired if line.points > 0 {
+  for line in @mine.retired {
     <p class="alert warning">
-      "{line.name} has been retired. Your saved response still counts, but to save a new one you'll need to move the {line.points.with_noun("point", "points")} you gave it."
+      if line.points > 0 {
+        "{line.name} has been retired. Your saved response still counts, but to save a new one you'll need to move the {line.points.with_noun("point", "points")} you gave it."
+      } else {
+        "{line.name} has been retired. Your rating of it counts until you save a new response."
+      }
     </p>
   }
   if @mine.sheet.lines.is_empty() {
