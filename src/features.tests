@@ -209,3 +209,15 @@ test "nobody is asked to look again until the repair is done" with test_tabs {
     }
   })
 }
+
+test "an extra space doesn't make a second feature with the same name" with test_tabs {
+  play(() => {
+    tab = signed_in("meg").open_tab("/features")
+    for name in ["Opening hours", "Opening  hours"] {
+      tab.type("Name", name)
+      tab.click("Add feature")
+    }
+
+    expect tab.texts(css(".feature-name")) == ["Opening hours"]
+  })
+}
