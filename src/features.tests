@@ -221,3 +221,23 @@ test "an extra space doesn't make a second feature with the same name" with test
     expect tab.texts(css(".feature-name")) == ["Opening hours"]
   })
 }
+
+test "names clash exactly when they have the same words, however they're spaced" {
+  gaps = [" ", "  ", "\t", "\u{a0}", "\u{3000}", " \u{200b} ", "\u{2060} ", " \u{feff}"]
+  play(() => {
+    meg = open_gym()
+    for gap in gaps {
+      first: FeatureName = "Court 1{gap}2"
+      _ = add_feature(meg, first)
+      taken: Text = "There's already a feature called “{first}”."
+      for other_gap in gaps {
+        same: FeatureName = "{other_gap}COURT{other_gap}1 2\u{200b}"
+        expect add_feature(meg, same) fails e and e.message == taken
+        expect rename(meg, "Music", same) fails e and e.message == taken
+      }
+
+      expect add_feature(meg, "Court 12") succeeds and rename(meg, first, "court 1 2") succeeds
+      for name in ["Court 12", "court 1 2"] { remove(meg, name) }
+    }
+  })
+}
