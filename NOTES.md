@@ -32,7 +32,7 @@ The repair list:
 - Ratings are whole numbers from 1 to 5. A rated feature may get no points, or all twenty.
 - Features with equal scores are listed in the manager's order.
 - A feature is *important* if it has some points, and at least an even share of those on current features. It's *liked* if its plain average rating, before rounding, is at least 3.5. Those give its label: Real problem (important, not liked), Valued (both), Minor gripe (neither) or Doing fine (only liked). Labels don't affect the order.
-- Two features can't have the same name, whatever its case, even if one is retired. A name has up to 40 characters. A description has up to 140, and can be edited at any time.
+- Two features can't have the same name, whatever its case or spacing, even if one is retired. A name has up to 40 characters. A description has up to 140, and can be edited at any time.
 - A retired feature can be brought back, with the ratings that it still has. A member who saves a new response meanwhile loses theirs for it, and their form warns them first.
 - A manager can mark a repair planned, under way or fixed, with a note of up to 500 characters. That never changes a score. Members who rated it before it was fixed are asked to look again, until they next save.
 - If a member's response or the list of features changes while they're editing, their first Save is stopped so that they can look again. A feature that has gone leaves their form, and its points come back.

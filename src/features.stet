@@ -136,10 +136,24 @@ export mutation delete(manager: Staff, edit db: State, seen: Seen<Feature>) {
 // their points.
 fn free_name(db: State, id: Str, typed: Str) -> FeatureName {
   name = FeatureName.of(unicode.trim(typed)) else fail calls.invalid("Enter a name.", field: "name")
-  if db.features.find(it => it.name, unicode.name_key(name)) is some((other_id, other))
-      and other_id != id {
-    fail calls.invalid("There's already a feature called “{other.name}”.", field: "name")
+
+  // An earlier release may have saved two that clash, and their descriptions can still be edited.
+  if db.features.get(id)?.name == name { return name }
+
+  for (other_id, other) in access.features(db) {
+    if other_id != id and as_read(other.name) == as_read(name) {
+      fail calls.invalid("There's already a feature called “{other.name}”.", field: "name")
+    }
   }
 
   name
+}
+
+const zero_width: List<Text> = ["\u{200b}", "\u{200c}", "\u{200d}", "\u{2060}", "\u{feff}"]
+
+// This is the same for names that differ only in their case or their spacing.
+fn as_read(name: Str) -> Text {
+  var visible = Text(name)
+  for mark in zero_width { visible = visible.replace(mark, "") }
+  unicode.name_key(unicode.words(visible).join(" "))
 }

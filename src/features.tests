@@ -241,3 +241,11 @@ test "names clash exactly when they have the same words, however they're spaced"
     }
   })
 }
+
+test "two clashing names that are already saved can each be kept" {
+  var db = State {}
+  db.features.insert("a", state.Feature { name: "Opening hours" })
+  db.features.insert("b", state.Feature { name: "Opening  hours" })
+  expect free_name(db, "b", "Opening  hours") == "Opening  hours"
+  expect free_name(db, "b", "Opening hours") fails _
+}
