@@ -9,6 +9,8 @@ limits src/main.stet
   may edit ($DATA or data) including $MORE_DATA
   // So that no change can opt out of the proofs in State.rules.
   nobody may use saved_state.Tx.skip_proof
+  // With one of these, a manager could sign in as a member, and so change their response.
+  nobody may use members.set_password, members.set_name, password_reset.invite_by_hand
 
 // The sites that the page may load from or send to. It checks each address against this as it runs (stet doc NEEDS, Pages).
 limits site

@@ -32,7 +32,19 @@ export query mine(user: User, db: State) -> MyResponse {
       == access.features(db).filter(((_, it)) => not it.is_retired).map(((id, _)) => id)
   claim succeeds and every line in result.sheet.lines + result.retired {
     is_filled_from(line, access.own_response(db, user))
+      and db.features.row(line.feature_id)?.name == line.name
   }
+
+  // Nothing that they've said of a retired feature is left out, so the form can warn of it.
+  spec own = access.own_response(db, user)
+  claim succeeds
+    and result.retired.map(it => it.feature_id)
+      == access.features(db)
+        .filter(((id, it)) => it.is_retired and own?.answer_for(id) is not none)
+        .map(((id, _)) => id)
+
+  // Without this they couldn't withdraw it.
+  claim succeeds and result.saved_at == own?.saved_at
 
   saved = access.own_response(db, user)
   var lines = List<Line>(), retired = List<Line>()

@@ -45,6 +45,7 @@ pub spec fn Sheet.counts(self) -> Bool {
 // Returns the response that a sheet makes, or tells the member why it doesn't count.
 pub fn Sheet.to_response(self, now: Moment) -> Response {
   claim succeeds == @counts()
+  claim never panics  // So a sheet that doesn't count gets a reason, and not a crash.
   claim if succeeds { result.answers == @answers() }
   claim if succeeds { @says(result.answers) and result.saved_at == now }
 
