@@ -112,7 +112,8 @@ try {
     for (const member of members) await call(member.cookie, "results/all")
   }) / memberCount
 
-  for (const [path, args] of [["results/all", {}]]) {
+  // Every query that adds up the responses.
+  for (const [path, args] of [["results/one", { id: ids[0] }], ["results/all", {}]]) {
     const pages = members.map(member => follow(member, path, args))
     await Promise.all(pages.map(next => next()))
     const ratings = [1, 2, 3, 4]
