@@ -37,7 +37,7 @@ pub fn own_response(db: State, user: User) -> Response? {
 
 // Every member may see each feature's totals. This is the only way to other people's responses, and
 // nothing that it returns says whose they are.
-pub fn tallies(db: State, _member: User) -> List<Tally> {
+pub fn tallies(db: State) -> List<Tally> {
   // There's one for each feature, and it counts every saved response once.
   claim result.map(it => it.feature_id) == features(db).map(((id, _)) => id)
   claim is_permutation(result.map(it => it.feature_id), db.features.entries().map(((id, _)) => id))

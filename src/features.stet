@@ -41,11 +41,17 @@ fn shown(id: Str, saved: state.Feature) -> Feature {
   }
 }
 
-export query list(_user: User, db: State) -> List<Feature> {
-  claim succeeds and result.map(it => it.id) == access.features(db).map(((id, _)) => id)
-  claim succeeds and every feature in result { feature.is_as_saved(db) }
+pub fn all_shown(db: State) -> List<Feature> {
+  claim result.map(it => it.id) == access.features(db).map(((id, _)) => id)
+  claim every feature in result { feature.is_as_saved(db) }
 
   access.features(db).map(((id, saved)) => shown(id, saved))
+}
+
+export query list(_: User, db: State) -> List<Feature> {
+  claim succeeds and identical(result, all_shown(db))
+
+  all_shown(db)
 }
 
 export query manage(_: Staff, db: State) -> List<ManagedFeature> {

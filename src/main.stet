@@ -14,6 +14,7 @@ import server/private_rows
 import server/saved_state
 import ./access
 import ./people
+import ./results
 import ./routes
 import ./state { database }
 
@@ -23,6 +24,9 @@ claim never uses private_rows.read_as except [
   access.tallies,
   state.State.rules,
 ]
+
+// Only these can show the totals, and each needs a signed-in caller.
+claim never uses access.tallies except [results.all, results.one]
 
 fn main() {
   system.private_file_modes()  // so that this machine's other users can't read what it saves

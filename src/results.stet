@@ -1,10 +1,11 @@
 // The repair list, which is the same for every member, and each feature's own page.
+//
+// No query here reads its user, so after a save each runs once for all the pages that follow it.
 import calls
 import server/backend { User }
 import ./access
 import ./features { Feature }
 import ./ranking { Verdict }
-import ./response { Answer }
 import ./state { State }
 import ./tally { Tally }
 
@@ -37,21 +38,25 @@ spec fn is_ranked(entries: [Entry]) -> Bool {
   }
 }
 
-export query all(user: User, db: State) -> Results {
-  claim succeeds and result.response_count == db.saved_responses().size
+export query all(_: User, db: State) -> Results {
+  claim succeeds and identical(result, work_out(db))
+
+  work_out(db)
+}
+
+fn work_out(db: State) -> Results {
+  claim result.response_count == db.saved_responses().size
 
   // Each current feature is on the list once, and each retired one is below it once.
-  claim succeeds
-    and is_permutation(result.entries.map(it => it.feature.id), saved_ids(db, is_retired: false))
-  claim succeeds
-    and is_permutation(result.retired.map(it => it.feature.id), saved_ids(db, is_retired: true))
+  claim is_permutation(result.entries.map(it => it.feature.id), saved_ids(db, is_retired: false))
+  claim is_permutation(result.retired.map(it => it.feature.id), saved_ids(db, is_retired: true))
 
-  claim succeeds and every it in result.entries { belong_together(it.feature, it.tally, db) }
-  claim succeeds and every it in result.retired { belong_together(it.feature, it.tally, db) }
-  claim succeeds and is_ranked(result.entries)
+  claim every it in result.entries { belong_together(it.feature, it.tally, db) }
+  claim every it in result.retired { belong_together(it.feature, it.tally, db) }
+  claim is_ranked(result.entries)
 
-  by_id = features_by_id(user, db)
-  tallies = access.tallies(db, user)
+  by_id = features_by_id(db)
+  tallies = access.tallies(db)
   current = tallies.filter(tally => not by_id[tally.feature_id].is_retired)
   retired = tallies.filter(tally => by_id[tally.feature_id].is_retired)
   results = Results {
@@ -74,10 +79,10 @@ export query all(user: User, db: State) -> Results {
   results
 }
 
-fn features_by_id(user: User, db: State) -> Map<Text, Feature> {
-  claim succeeds and every id, feature in result { feature.id == id and feature.is_as_saved(db) }
+fn features_by_id(db: State) -> Map<Text, Feature> {
+  claim every id, feature in result { feature.id == id and feature.is_as_saved(db) }
 
-  Map.of(features.list(user, db), feature => (feature.id, feature))
+  Map.of(features.all_shown(db), feature => (feature.id, feature))
 }
 
 fn repair_list(current: [Tally], by_id: Map<Text, Feature>) -> List<Entry> {
@@ -126,46 +131,35 @@ proof fn picks_each_once(db: State, tallies: [Tally], picked: [Tally], is_retire
 }
 
 // A retired feature has no place or verdict.
-pub data Detail {
-  feature: Feature,
-  tally: Tally,
-  place: Int? = none,
-  verdict: Verdict? = none,
-  own_answer: Answer?,
-}
+pub data Detail { feature: Feature, tally: Tally, place: Int? = none, verdict: Verdict? = none }
 
 spec fn standing_in(results: Results, id: Str) -> (Int?, Verdict?) {
   entry = results.entries.first_where(it => it.feature.id == id)
   (entry?.place, entry?.verdict)
 }
 
-export query one(user: User, db: State, id: Text) -> Detail {
+export query one(_: User, db: State, id: Text) -> Detail {
   claim succeeds == (db.features.row(id) is not none)
   claim if succeeds {
     result.feature.id == id and belong_together(result.feature, result.tally, db)
   }
 
-  claim if succeeds {
-    result.own_answer == access.own_response(db, user)?.answer_for(id)
-  }
-
   // Its place and label are those on the repair list.
-  claim if succeeds and all(user, db) returns listed {
-    (result.place, result.verdict) == standing_in(listed, id)
+  claim if succeeds {
+    (result.place, result.verdict) == standing_in(work_out(db), id)
   }
 
-  results = all(user, db)
+  results = work_out(db)
   proof is_found(db, id, results.entries.map(it => it.feature.id), false)
   proof is_found(db, id, results.retired.map(it => it.feature.id), true)
-  own_answer = access.own_response(db, user)?.answer_for(id)
   if results.entries.first_where(it => it.feature.id == id) is some(entry) {
     Entry { feature, tally, place, verdict } = entry
-    return Detail { feature, tally, place, verdict, own_answer }
+    return Detail { feature, tally, place, verdict }
   }
 
   retired = results.retired.first_where(it => it.feature.id == id)
     else fail calls.not_found("That feature isn't on the list.")
-  Detail { feature: retired.feature, tally: retired.tally, own_answer }
+  Detail { feature: retired.feature, tally: retired.tally }
 }
 
 proof fn is_found(db: State, id: Text, shown_ids: [Text], is_retired: Bool) {

@@ -1,8 +1,9 @@
 import test_tabs { BrowserTab, css }
-import server/scenarios { TestClient, anonymous, becomes_true }
+import server/scenarios { TestClient, anonymous, becomes_true, wait }
 import ./account { joined, signed_in }
 import ./features { add_feature, retire }
 import ./main { play }
+import ./people { invited }
 import ./responses { open_gym, respond }
 
 with scenarios
@@ -146,5 +147,25 @@ test "the highlights pick the loudest and the most valued, and an unrated featur
 
     // An even share is 40 / 7 points, and on this chart each is 16.4 high.
     expect position(tab, ".quarter.verdict-fine rect", "y") == "276.3"
+  })
+}
+
+test "pages that follow one feature each show their own part, until their member is disabled"
+    with test_tabs {
+  play(() => {
+    ((meg, ann), (di, di_id)) = (surveyed_gym(), invited("di"))
+    address: Text = "/results/{features.feature_named(meg, "Showers").id}"
+    (anns, dis) = (ann.open_tab(address), di.open_tab(address))
+    retire(meg, "Showers")
+    expect becomes_true(10s, () => anns.is_visible("Retired") and dis.is_visible("Retired"))
+    expect anns.is_visible("You rated it 1, which is 4 short, and gave it 10 points. That adds 40.")
+    expect not dis.has_text(css("main"), "You rated")
+
+    meg.send(Server.people.set_disabled(di_id, true))
+    respond(ann, [("Music", 1, 20)])
+    wait(1m)
+    new_totals = `"score":16,"points":8`
+    expect anns.received_text().contains(new_totals)
+    expect not dis.received_text().contains(new_totals)
   })
 }

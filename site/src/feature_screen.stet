@@ -4,6 +4,7 @@ import icons { Icon }
 import extra/data_table
 import ../../share/scale { rating_word, top_mark }
 import ../../src/account
+import ../../src/responses
 import ../../src/results
 import ../../src/tally { Band }
 import ./figures { Bar, VerdictBadge, average_rating }
@@ -12,8 +13,10 @@ import ./repair_news { RepairNews }
 
 view FeatureScreen(id: Text) at "/results/{id}" in Shell {
   live found = await Server.results.one(id)
+  live mine = await Server.responses.mine()
   live me = await Server.account.me()
   live wording = @found.feature.wording
+  live own_line = (@mine.sheet.lines + @mine.retired).first_where(line => line.feature_id == id)
 
   <title>{@wording.name}</title>
   <header>
@@ -50,10 +53,10 @@ view FeatureScreen(id: Text) at "/results/{id}" in Shell {
         <p>"The points behind each rating, times how far it falls short of {top_mark}."</p>
       </hgroup>
       <Breakdown bands={@found.tally.bands}/>
-      if @found.own_answer is some(own) {
-        shortfall = top_mark - own.rating
+      if @own_line is some(own) and own.rating is some(rating) {
+        shortfall = top_mark - rating
         <p class="muted">
-          "You rated it {own.rating}, which is {shortfall} short, and gave it {own.points.with_noun("point", "points")}. That adds {own.points * shortfall}."
+          "You rated it {rating}, which is {shortfall} short, and gave it {own.points.with_noun("point", "points")}. That adds {own.points * shortfall}."
         </p>
       }
     </section>
