@@ -2,18 +2,26 @@
 
 ## Open questions
 The brief leaves these open. Each has the answer that the app gives today.
+
+**Please settle these before a release.** Each is a harm that the rules and the proofs allow.
+1. **May a manager take a problem off the list?** Today they can retire any feature, even the top one. Responses that rated it keep counting, and its score shows below the list. But whoever saves again has to give up its rating and points, so retiring it for a while and bringing it back lowers its score. The alternative is to let members keep what they've said of a retired feature, and to keep it ranked.
+2. **Is it one response for each person, or for each address?** Today, each address. Anyone who confirms one is a member, until a manager makes the club invitation only. Even then a manager can invite their own meg+1@ and meg+2@, and outvote everyone. The alternative is to check people against the club's membership list, or to let members see who has an account.
+3. **May a manager shut a member out?** Today a disabled member can't respond, change their response or withdraw it. It keeps counting, and never expires, since otherwise disabling critics would move the list. The alternative is to let them withdraw it, or to have all responses expire.
+4. **Must a response be secret from someone who watches the totals?** Today it isn't. In a club of any size, the change after one save is that member's whole response. A manager who sees them turn Active on the People screen, or who disables the others, can tell whose it is. The alternative is to publish the totals only after every few responses.
+5. **May a manager rewrite a rated feature's description?** Today they can, at any time, so ratings of "Parking: cars" can come to stand under "Parking: bikes". The alternative is to fix it with the name, typos and all.
+6. **Should a label agree with the score?** Today labels go by everyone's plain average. So complaints with no points behind them can make a feature that scores 0 a Real problem, and the one to fix first can be a Minor gripe. An average of 3.46 also shows as 3.5, and isn't liked. The alternative is to weight the average by points, and to judge it as it's shown.
+7. **Should a manager's invitations end when they're removed?** Today each works for its week, even one that makes a new manager, unless someone withdraws it on the People screen. The alternative is to record who sent each, and end those with them.
+
+And these:
 - **Does a manager get a say?** Yes: one response, like any other member.
-- **What about someone who has left?** Their response keeps counting after their account is disabled. Otherwise a manager could move the list by disabling critics. Responses don't expire.
 - **Does "everyone" include the public?** No. The results are for people who have signed in.
-- **Who is a member?** Anyone who confirms an email address, until a manager makes the club invitation only. While it's open, one person with two addresses can respond twice.
-- **What if a feature goes away?** A manager retires it. Responses that rated it stay as they are and keep counting, and its score stays on show below the list.
 
 ## Rules that always hold
 Who may see and do what:
 - A visitor sees the club's name, and can sign in or join. Nothing else.
 - A member sees the repair list, the chart and each feature's totals. They can save, replace and withdraw their own response.
 - A manager can also list features, post news of repairs, name the club, and look after accounts.
-- Nobody is shown whose a rating is, or who has responded, and that includes managers. Totals are live, so they can still give an answer away in a very small group, or to someone who knows just when it was saved.
+- Nobody is shown whose a rating is, or who has responded, and that includes managers. The live totals can still give a response away (question 4).
 
 Responses:
 - A response counts only if it spends exactly twenty points.

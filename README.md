@@ -6,11 +6,11 @@ A feedback page for a gym or a club. The manager lists its features. Each member
 
 Open http://127.0.0.1:8081, sign in as that manager, and list some features. Members join with a mailed code, which `stet run` prints. A built server prints it if you set SMTP=log. Managers can make more managers, and can demote or disable each other. `stet test` runs the tests, and `stet prove` the proofs. You need Node 22.15 or later.
 
-NOTES.md has the rules and the open questions. To read the code, start with src/response.stet, src/state.stet and src/tally.stet. The page is in site/.
+NOTES.md has the rules, and the questions to settle before a release. To read the code, start with src/response.stet, src/state.stet and src/tally.stet. The page is in site/.
 
 ## How sure it is
 **Proved of every change,** including any that's added later (src/state.stet):
-- Nobody can add, change or remove someone else's response, and nor can a manager.
+- No account can add, change or remove another's response, and nor can a manager's.
 - Only a manager can change the features, the settings or someone else's name.
 - A feature that any saved response rates can't be renamed or deleted. A new response rates only features that are listed and not retired. So no change leaves an answer without its feature.
 
@@ -19,7 +19,7 @@ NOTES.md has the rules and the open questions. To read the code, start with src/
 - A save from an up-to-date form is accepted exactly when it spends twenty points, all on rated features, rates nothing twice, and rates only current features under their present names.
 - What's then stored is just the ratings and points that were sent, so nothing of the old response is left.
 - Withdrawing removes your response, and is refused only if its time of saving isn't the one that you saw.
-- Your form is sent just the current features, with your own saved answers.
+- Your form is sent just the current features, under their names, with your own saved answers and when you saved them. It's also sent each retired feature that you rated.
 
 **Proved of the results,** from the saved rows to what the server returns (src/results.stet, src/tally.stet and src/ranking.stet):
 - Each current feature is on the list once, and each retired one is below it once, with its own figures.
@@ -33,17 +33,19 @@ NOTES.md has the rules and the open questions. To read the code, start with src/
 
 **Where the proofs stop:**
 - They trust Stet's store, its sign-in to say who is calling, and its `Edit` to hand over what was sent and to spot a form that's out of date.
-- They cover the server's functions, for calls that return. They don't cover the network, the page, or a panic, as when a sum overflows.
+- They cover the server's functions, for calls that return. They don't cover the network, the page, or a panic, as when a sum overflows. Only the check that a form counts is proved never to panic.
+- They're about accounts and saved rows. They don't stop one person having several accounts, or a manager swaying the list by retiring features or choosing who may sign in.
 - The rules on changes say nothing of rows that another release saved, or that an upgrade converts.
 
-**Checked at run time:** a response that's loaded spends twenty points and rates nothing twice. Ratings, points and texts in a request are within their limits. No two features have the same name.
+**Checked at run time:** a response that's loaded spends twenty points and rates nothing twice. Ratings, points and any text that's saved are within their limits. No two features have the same name.
 
 **Only tested:**
 - Saving through lost replies, races and crashes. src/routes.tests also compares the whole server with a plain model, on generated actions.
-- No reply or refusal says who has responded, who said what, or which ratings go together, beyond what the totals show. Visitors see no results. The compiler limits which functions can open a saved response. Responses aren't anonymous to whoever runs the server.
+- No reply or refusal says who has responded, who said what, or which ratings go together, beyond what the totals show. Visitors see no results. The compiler limits which functions can open a saved response, and which queries can show the totals. Responses aren't anonymous to whoever runs the server.
 - Adding, rewording and ordering features, and what news is saved. The form and tied features follow the manager's order.
-- Accounts, invitations, and closing the club to newcomers.
-- Everything on the page. That includes the averages, which it works out from the proved totals, the chart, and asking members to look again.
+- Accounts, invitations, and closing the club to newcomers. The compiler refuses the library's calls for setting someone else's password or address.
+- That a save stays cheap while a crowd watches the results (test/crowd.mjs).
+- Everything on the page. That includes the averages, which it works out from the proved totals, the chart, the warning before a save drops a rating, and asking members to look again.
 
 ## Stet's parts
 The page uses the starter's look, data_table, sortable, icons, dialog, menus, toasts and tooltips. The repair list and the response form aren't data tables, since neither should be sorted or paged: one is a ranking, and the other a form. Stet has no chart, so that's plain SVG.

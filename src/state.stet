@@ -76,7 +76,7 @@ pub type State {
   // By id.
   pub features: store.Table<Text, Feature, store.InMemory, FeatureIndexes> = store.Table(),
 
-  // By user id, so a member can't have two.
+  // By user id, so an account can't have two.
   pub responses: store.Table<Text, Private<Response>, store.InMemory, ResponseIndexes> =
     store.Table(),
 }

@@ -140,7 +140,7 @@ proof fn each_rater_is_in_one_row(responses: [Response], id: Str) {
   }
 }
 
-// No member can shout down the others: a response adds from 0 to 80 to a score.
+// One response adds from 0 to 80 to a score. This doesn't limit how many accounts a person has.
 pub proof fn one_voice_each(response: Response, feature_id: Str) {
   claim 0 <= contribution(response, feature_id) <= 80
 }
