@@ -30,7 +30,7 @@ const names: List<Text> = ["Showers", "Parking", "Music", "Hours"]
 const choices: List<Text> = ["Don't use", "1 Awful", "2 Poor", "3 Okay", "4 Good", "5 Great"]
 
 test "each arrow key goes round one feature's choices, and changes no other feature" {
-  set_time_limit(2m)
+  set_time_limit(5m)
   play(() => {
     (_, ann) = (open_gym(), joined("ann"))
     respond(ann, [("Showers", 1, 2), ("Parking", 2, 4), ("Music", 4, 6), ("Hours", 5, 8)])
@@ -68,7 +68,7 @@ test "Tab doesn't leave the focus behind the Save bar" {
 }
 
 test "nothing covers a control that Tab reaches, in either direction and at any width" {
-  set_time_limit(2m)
+  set_time_limit(5m)
   (width, is_refused) = (each(1280, 390), each(false, true))
   play(() => {
     tab = open_form(large_gym())

@@ -15,7 +15,8 @@ if (!existsSync("/proc/self/stat")) {
   process.exit(0)
 }
 
-const settings = { SMTP: "log", ADMIN_EMAIL: "meg@example.com", ADMIN_PASSWORD: password }
+const settings =
+  { DATA: "data", SMTP: "log", ADMIN_EMAIL: "meg@example.com", ADMIN_PASSWORD: password }
 const server = spawn(process.env.PROGRAM, { env: { ...process.env, ...settings }, timeout: 300_000 })
 let log = ""
 for (const stream of [server.stdout, server.stderr]) stream.on("data", text => (log += text))
