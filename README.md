@@ -6,7 +6,15 @@ A feedback page for a gym or a club. The manager lists its features. Each member
 
 Open http://127.0.0.1:8081, sign in as that manager, and list some features. Members join with a mailed code, which `stet run` prints. A built server prints it if you set SMTP=log. Managers can make more managers, and can demote or disable each other. `stet test` runs the tests, and `stet prove` the proofs. You need Node 22.15 or later.
 
-NOTES.md has the rules, and the questions to settle before a release. To read the code, start with src/response.stet, src/state.stet and src/tally.stet. The page is in site/.
+NOTES.md has the rules. To read the code, start with src/response.stet, src/state.stet and src/tally.stet. The page is in site/.
+
+## What a manager should know
+- You can retire any feature, even the top one. Members who save while it's retired lose their rating and points for it, so it may come back with a lower score.
+- Ratings stay when you edit a description, so don't change what it means.
+- Each account has one response, including yours. The app can't tell who is behind an address, so someone with several addresses has several says. Making the club invitation only leaves that up to the managers.
+- A disabled member's response keeps counting, and they can't sign in to change or withdraw it.
+- Only people who have signed in see the totals, but those change with each save. Someone who watches them could work out what a member said, so don't promise secrecy.
+- Go by the score for what to fix first. A label only names a quarter of the chart, by the plain average, so a Real problem can score 0, and a Minor gripe can top the list.
 
 ## How sure it is
 **Proved of every change,** including any that's added later (src/state.stet):
