@@ -1,7 +1,9 @@
 # Notes
 
 ## Open questions
-There are none.
+Both are about invitations that were saved before the app recorded who gave their role. Each has the answer that the app gives today.
+1. **What if a manager was removed before the upgrade?** If the club has a disabled manager, those invitations become invitations to be a member as it's upgraded, since they count as given by every manager. A manager who was demoted, or was enabled again, left no trace, so then they keep their role. The alternative is to lower them all in every club.
+2. **Does "every manager" include someone who is only invited as one?** No, since they couldn't have given a role. Disabling or demoting them changes no other invitation.
 
 ## Rules that always hold
 Who may see and do what:
@@ -9,6 +11,9 @@ Who may see and do what:
 - A member sees the repair list, the chart and each feature's totals. They can save, replace and withdraw their own response.
 - A manager can also list features, post news of repairs, name the club, and look after accounts.
 - Nobody is shown whose a rating is, or who has responded, and that includes managers. The live totals can still give a response away.
+
+Invitations:
+- Nobody becomes a manager by accepting an invitation whose role came from a manager who has since been disabled or demoted. Question 1 has the one case that the app can't see.
 
 Responses:
 - A response counts only if it spends exactly twenty points.
@@ -22,6 +27,9 @@ The repair list:
 - A feature's score is each member's points for it, times how far their rating falls short of 5, added up.
 - A higher score is always higher on the list, and equal scores share a place.
 - Complaints that nobody spent a point on add nothing to a score.
+
+Upgrades:
+- A club that's already saved still opens, with the same responses, scores, places and labels.
 
 ## Other rules
 The owner has settled these:
@@ -41,3 +49,5 @@ The rest:
 - If a member's response or the list of features changes while they're editing, their first Save is stopped so that they can look again. A feature that has gone leaves their form, and its points come back.
 - On the chart, features with the same figures share a dot, an unrated one has none, and a name is left off if there's no room for it.
 - A new club is called "Our club", and anyone can join it. Making it invitation only also stops anyone who is partway through joining.
+- An invitation owes its role of manager to its *sponsor*: whoever last gave it that role, by inviting, by inviting again or by "Make manager". One saved before sponsors were recorded counts as given by every manager.
+- When a manager is disabled or demoted, each unaccepted invitation that they sponsor becomes an invitation to be a member, at the same moment. Its link still works, and any remaining manager can make that person a manager again. Bringing the removed manager back restores nothing.

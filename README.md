@@ -14,6 +14,7 @@ NOTES.md has the rules. To read the code, start with src/response.stet, src/stat
 - Each account has one response, including yours. The app can't tell who is behind an address, so someone with several addresses has several says. Making the club invitation only leaves that up to the managers.
 - A disabled member's response keeps counting, and they can't sign in to change or withdraw it.
 - Only people who have signed in see the totals, but those change with each save. Someone who watches them could work out what a member said, so don't promise secrecy.
+- When you disable or demote a manager, anyone whom they invited as a manager is then invited as a member. Someone who has already accepted stays a manager, so look over the People screen.
 - Go by the score for what to fix first. A label only names a quarter of the chart, by the plain average, so a Real problem can score 0, and a Minor gripe can top the list.
 
 ## How sure it is
@@ -45,13 +46,14 @@ NOTES.md has the rules. To read the code, start with src/response.stet, src/stat
 - They're about accounts and saved rows. They don't stop one person having several accounts, or a manager swaying the list by retiring features or choosing who may sign in.
 - The rules on changes say nothing of rows that another release saved, or that an upgrade converts.
 
-**Checked at run time:** a response that's loaded spends twenty points and rates nothing twice. Ratings, points and any text that's saved are within their limits. No two features have the same name.
+**Checked at run time:** a response that's loaded spends twenty points and rates nothing twice. Ratings, points and any text that's saved are within their limits. No two features have the same name. No change is saved that makes an invitee a manager without recording who did it, or that leaves such a record naming someone who is no longer an active manager.
 
 **Only tested:**
 - Saving through lost replies, races and crashes. src/routes.tests also compares the whole server with a plain model, on generated actions.
 - No reply or refusal says who has responded, who said what, or which ratings go together, beyond what the totals show. Visitors see no results. The compiler limits which functions can open a saved response, and which queries can show the totals. Responses aren't anonymous to whoever runs the server.
 - Adding, rewording and ordering features, and what news is saved. The form and tied features follow the manager's order.
-- Accounts, invitations, and closing the club to newcomers. The compiler refuses the library's calls for setting someone else's password or address.
+- That a removed manager's invitations lose their role. src/invitations.tests compares the roles with a plain model, and opens clubs that the release before saved.
+- The rest of accounts and invitations, and closing the club to newcomers. The compiler refuses the library's calls for setting someone else's password or address.
 - That a save stays cheap while a crowd watches the results (test/crowd.mjs).
 - Everything on the page. That includes the averages, which it works out from the proved totals, the chart, the warning before a save drops a rating, and asking members to look again.
 
@@ -67,3 +69,5 @@ For a hosting service, run `stet release --verify --target x86_64-linux-gnu` and
 - DATA is the folder that it saves in, which has to be on a disk that lasts. After the first start, set DATA_THERE=1, so that it won't start empty if that disk is missing. Back it up with `out/backup --from FOLDER --to NEW_FOLDER`, and never with cp.
 - ADMIN_EMAIL and ADMIN_PASSWORD add a manager. Use an address that's yours, since its mail can reset the password. If no manager can sign in, a new address adds another.
 - SMTP is the mail relay's HOST:PORT, and SMTP_LOGIN is user:password@HOST if it needs a login. MAIL_FROM is the sender's address, and SITE_URL is where a mail's links lead.
+
+If you upgrade from a release that didn't record who invited a manager, look over the invited managers on the People screen. If the club has a disabled manager, they'll have become invited members. But the app can't tell if one was invited by a manager who had already been demoted. Take a backup first, since the earlier release may refuse what this one saves.

@@ -1,11 +1,14 @@
 // What becomes of invitations when a manager is removed. Meg and Bo begin as managers.
 import calls { ExportCall }
-import server/scenarios { TestClient, anonymous, checkpoint, kill, start }
+import tasks
+import test_tabs { css }
+import server/scenarios { TestClient, anonymous, checkpoint, kill, start, wait }
 import ./account { mailed_code, signed_in }
-import ./main { play }
+import ./main { play, play_on }
 import ./people { id_of, invited }
 import ./reset
 import ./roles { Role }
+import ./results
 
 with scenarios
 
@@ -37,6 +40,189 @@ test "a removed manager can't take over the club by a spare address" {
     accept(code)
     expect signed_in("spare").send(removing(id_of(meg, "meg"), :disable)) fails e
       and e.kind is :forbidden
+  })
+}
+
+// The role that the People screen is sent for them.
+fn listed_role(manager: TestClient, name: Str) -> Role? {
+  manager.send(Server.people.list()).first_where(it => it.email == "{name}@example.com")?.role
+}
+
+fn make(manager: TestClient, name: Str, role: Role) {
+  manager.send(Server.people.set_role(id_of(manager, name), role))
+}
+
+fn may_manage(name: Str) -> Bool {
+  _ = signed_in(name).send(Server.people.list()) catch e {
+    expect e.kind is :forbidden
+    return false
+  }
+
+  true
+}
+
+fn restart_if(is_wanted: Bool) {
+  if not is_wanted { return }
+  kill()
+  start([])
+}
+
+test "only the removed manager's invitations lose their role, and every link works" with test_tabs {
+  (removal, restarts): (Removal, Bool) = (each(:disable, :demote), each(false, true))
+  play(() => {
+    (meg, (bo, _)) = (signed_in("meg"), invited("bo", :manager))
+    codes = [invite(bo, "xi", :manager), invite(bo, "yo", :member), invite(meg, "zo", :manager)]
+    restart_if(restarts)
+    office = meg.open_tab("/people")
+    office.click("Change bo@example.com")
+    office.click(if removal is :disable { "Disable" } else { "Make member" })
+    expect office.texts(css("tbody td")).chunks(5).map(row => row[..4].join(" "))[2..] == [
+      "xi xi@example.com Member Invited",
+      "yo yo@example.com Member Invited",
+      "zo zo@example.com Manager Invited",
+    ]
+
+    for code in codes {
+      restart_if(restarts)
+      accept(code)
+    }
+
+    expect ["xi", "yo", "zo"].map(name => may_manage(name)) == [false, false, true]
+  })
+}
+
+test "Make manager counts as giving the role, and bringing its giver back restores nothing" {
+  play(() => {
+    (meg, (bo, bo_id)) = (signed_in("meg"), invited("bo", :manager))
+    code = invite(meg, "xi", :member)
+    make(bo, "xi", :manager)
+    meg.send(removing(bo_id, each(:disable, :demote)))
+    make(meg, "bo", :manager)
+    meg.send(Server.people.set_disabled(bo_id, false))
+    accept(code)
+    expect may_manage("bo") and not may_manage("xi")
+  })
+}
+
+test "someone who has accepted, or whom another manager has invited again, stays a manager" {
+  play(() => {
+    (meg, (bo, bo_id)) = (signed_in("meg"), invited("bo", :manager))
+    accept(invite(bo, "xi", :manager))
+    _ = invite(bo, "yo", :manager)
+    newer_code = invite(meg, "yo", :manager)
+    meg.send(removing(bo_id, each(:disable, :demote)))
+    accept(newer_code)
+    expect may_manage("xi") and may_manage("yo")
+  })
+}
+
+test "an invitation that's disabled loses its role too, but not by a removal that's refused" {
+  removal: Removal = each(:disable, :demote)
+  play(() => {
+    (meg, (bo, bo_id)) = (signed_in("meg"), invited("bo", :manager))
+    _ = invite(bo, "xi", :manager)
+    bo.send(removing(id_of(bo, "xi"), :disable))
+    expect bo.send(removing(bo_id, removal)) fails e and e.kind is :forbidden
+    expect listed_role(meg, "xi") == Role.manager
+    meg.send(removing(bo_id, removal))
+    expect listed_role(meg, "xi") == Role.member
+  })
+}
+
+test "nobody who is invited or accepts just as their sponsor goes becomes a manager afterwards" {
+  play(() => {
+    (meg, (bo, bo_id)) = (signed_in("meg"), invited("bo", :manager))
+    code = invite(bo, "xi", :manager)
+    removal = removing(bo_id, each(:disable, :demote))
+    lists = simulate(only: [], () => tasks.map_index(3, i => {
+      match i {
+        0 => meg.send(removal)
+        1 => accept(code)
+        else => {
+          reply = bo.post_call(Server.people.invite("yo", "yo@example.com", :manager))
+          expect reply.status() is 200 | 401 | 403
+        }
+      }
+
+      meg.send(Server.people.list()).filter(it => it.role is :manager)
+    }))
+
+    expect not lists[0].any(it => it.is_invited)
+    expect meg.send(Server.people.list()).filter(it => it.role is :manager) == lists[0]
+  })
+}
+
+test "through a crash, a manager and their invitation's role go together or not at all" {
+  play(() => {
+    (meg, (bo, bo_id)) = (signed_in("meg"), invited("bo", :manager))
+    _ = invite(bo, "xi", :manager)
+    _ = simulate(() => meg.post_call(removing(bo_id, :demote)))
+    expect listed_role(meg, "xi") == listed_role(meg, "bo")
+  })
+}
+
+// ## Clubs that were saved before sponsors were recorded
+
+// That release wrote these in a scene. Meg and Bo have responded, and Meg has invited Xi as a
+// manager. In the second club, she has then disabled Bo.
+const old_clubs = embed "old_clubs/"
+const xis_old_code = "0f750471bd6e12419dd7e57dbf657can"
+
+type OldClub = both_active | bo_disabled
+
+fn play_in(club: OldClub, scene: fn()) {
+  files = old_clubs.filter_map(((path, bytes)) => {
+    some((Text("data{try path.strip_prefix(club.name)}"), bytes))
+  })
+
+  play_on(files.map(((path, bytes)) => (path[..], bytes[..])), () => {
+    // Each scene sends the same idempotency keys, and the store remembers those for a day.
+    wait(48h)
+    scene()
+  })
+}
+
+test "an old club opens with its results" {
+  play_in(each(:both_active, :bo_disabled), () => {
+    entries = signed_in("meg").send(Server.results.all()).entries
+    expect entries.map(
+      it => "{it.place} {it.feature.wording.name} {it.tally.score} {it.verdict.name}"
+    ) == ["1 Showers 76 problem", "2 Parking 12 valued", "3 Music 5 fine", "4 Hours 0 unrated"]
+  })
+}
+
+test "an old invitation loses its role when any manager goes, and can be given it again" {
+  (restarts, is_given_again) = (each(false, true), each(false, true))
+  play_in(:both_active, () => {
+    meg = signed_in("meg")
+    restart_if(restarts)
+    expect listed_role(meg, "xi") == Role.manager
+    meg.send(removing(id_of(meg, "bo"), each(:disable, :demote)))
+    expect listed_role(meg, "xi") == Role.member
+    if is_given_again { make(meg, "xi", :manager) }
+    restart_if(restarts)
+    accept(xis_old_code)
+    expect may_manage("xi") == is_given_again
+  })
+}
+
+test "an old invitation keeps its role when someone goes who isn't a manager, or isn't one yet" {
+  removal: Removal = each(:disable, :demote)
+  play_in(:both_active, () => {
+    (meg, (_, ann_id)) = (signed_in("meg"), invited("ann"))
+    _ = invite(meg, "yo", :manager)
+    for id in [ann_id, id_of(meg, "yo")] { meg.send(removing(id, removal)) }
+    restart_if(each(false, true))
+    accept(xis_old_code)
+    expect may_manage("xi")
+  })
+}
+
+test "an old invitation loses its role if a manager was disabled before the upgrade" {
+  play_in(:bo_disabled, () => {
+    expect listed_role(signed_in("meg"), "xi") == Role.member
+    accept(xis_old_code)
+    expect not may_manage("xi")
   })
 }
 

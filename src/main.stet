@@ -10,6 +10,7 @@ import server/compression
 import server/config
 import server/earlier_pages
 import server/http
+import server/members
 import server/private_rows
 import server/saved_state
 import ./access
@@ -28,6 +29,9 @@ claim never uses private_rows.read_as except [
 // Only these can show the totals, and each needs a signed-in caller.
 claim never uses access.tallies except [results.all, results.one]
 
+// Nothing else changes an account with no manager's say, and this only lowers an invitee's role.
+claim never uses members.allowed_by_app except [people.upgrade_old_invitations]
+
 fn main() {
   system.private_file_modes()  // so that this machine's other users can't read what it saves
   host = settings.host("HOST") else "127.0.0.1"
@@ -38,6 +42,7 @@ fn main() {
     // After a deploy, a returning visitor then downloads only what has changed in the scripts.
     earlier_pages.remember(edit page, database.upload_folder().path)
     people.add_first_manager()
+    people.upgrade_old_invitations()
 
     // Up to four cores serve requests. They share what's provided above, and each has its own
     // copy of anything that's created inside this call (stet doc SERVICE.cores).

@@ -10,8 +10,8 @@ import ./people { invited }
 import ./responses { Mark, fill_in, open_gym, respond, saved_marks, saving }
 import ./results { surveyed_gym }
 
-// Starts the server and runs a scene.
-pub fn play(scene: fn()) {
+// Starts the server, on a disk that has `files`, and runs a scene.
+pub fn play_on(files: [(Str, [u8])], scene: fn()) {
   settings: [Str] = [
     "ADMIN_EMAIL=meg@example.com",
     "ADMIN_PASSWORD=a-password",
@@ -20,8 +20,10 @@ pub fn play(scene: fn()) {
     "SITE_URL=https://app.example",
   ]
 
-  scenarios.run(main, settings: settings, scene)
+  scenarios.run(main, settings: settings, files: files, scene)
 }
+
+pub fn play(scene: fn()) { play_on([], scene) }
 
 test "a response counts once, whatever the network does" with scenarios, test_tabs {
   play(() => {

@@ -6,12 +6,13 @@
 import server/backend { After, Staff, Tx }
 import server/members
 import server/password_reset
+import server/rules
 import ./account
 import ./account { UserName }
 import ./account_mail
 import ./roles
 import ./roles { Role }
-import ./state { database, State }
+import ./state { database, is_active_manager, Sponsor, State }
 
 // If the role went to whoever joined first, a stranger could take over a new server. If no manager
 // can sign in, a new ADMIN_EMAIL adds another, who can then disable the old ones.
@@ -23,6 +24,27 @@ pub fn add_first_manager() {
     Role.manager.rank(),
     (draft, manager) => { draft.state.names.insert(manager.id, "Manager") },
   )
+}
+
+// An earlier release didn't record sponsors, so its invitations count as given by every manager. If
+// one of those has already been disabled, they lose their role now.
+pub fn upgrade_old_invitations() {
+  old_ids = invited_managers(database.members()).filter(id => not database.state().sponsors.has(id))
+  if old_ids.is_empty() { return }
+
+  database.change(rules.no_caller(), (db, tx) => {
+    has_disabled_manager = tx.members.list().items.any(member => {
+      roles.with_rank(member.role) is :manager and member.disabled and not member.invited
+    })
+
+    for id in old_ids {
+      if has_disabled_manager {
+        members.set_role(edit tx, id, Role.member.rank(), members.allowed_by_app(), database)
+      } else {
+        db.sponsors.put(id, :every_manager)
+      }
+    }
+  })
 }
 
 pub data Person {
@@ -60,7 +82,7 @@ data Invitation { name: UserName, email: Text, role: Role }
 Invitation is backend.Change {
   fn save(self, staff: Staff, edit db: State, edit tx: Tx) {
     member = password_reset.invite(edit tx, @email, members.as_staff(staff), database)
-    members.set_role(edit tx, member.id, @role.rank(), members.as_staff(staff), database)
+    give_role(staff, edit db, edit tx, member.id, @role)
     db.names.put(member.id, @name)
   }
 }
@@ -69,23 +91,52 @@ Invitation is backend.Change {
 export mutation withdraw(staff: Staff, edit db: State, edit tx: Tx, id: Text) {
   members.withdraw_invitation(edit tx, id, members.as_staff(staff), database)
   db.names.remove(id)
+  db.sponsors.remove(id)
 }
 
-export mutation set_role(staff: Staff, edit _db: State, edit tx: Tx, id: Text, role: Role) {
-  members.set_role(edit tx, id, role.rank(), members.as_staff(staff), database)
+export mutation set_role(staff: Staff, edit db: State, edit tx: Tx, id: Text, role: Role) {
+  if role is not :manager { demote_invitees_of(staff, edit db, edit tx, id) }
+  give_role(staff, edit db, edit tx, id, role)
 }
 
 // For someone who has left. They're signed out and can't sign in, and their response stays.
 export mutation set_disabled(
   staff: Staff,
-  edit _db: State,
+  edit db: State,
   edit tx: Tx,
   id: Text,
   is_disabled: Bool,
 ) {
   if is_disabled {
+    demote_invitees_of(staff, edit db, edit tx, id)
     members.disable(edit tx, id, members.as_staff(staff), database)
   } else {
     members.enable(edit tx, id, members.as_staff(staff), database)
   }
+}
+
+fn give_role(staff: Staff, edit db: State, edit tx: Tx, id: Str, role: Role) {
+  members.set_role(edit tx, id, role.rank(), members.as_staff(staff), database)
+  if role is :manager and tx.members.get(id)?.invited == true {
+    db.sponsors.put(id, :manager(staff.id))
+  } else {
+    db.sponsors.remove(id)
+  }
+}
+
+// Keeps a manager who is about to be removed from coming back by an address that they've invited.
+fn demote_invitees_of(staff: Staff, edit db: State, edit tx: Tx, leaver_id: Str) {
+  if not is_active_manager(tx.members, leaver_id) { return }
+  for (id, sponsor) in db.sponsors.all().to_list() {
+    if sponsor is :every_manager or sponsor == Sponsor.manager(leaver_id) {
+      give_role(staff, edit db, edit tx, id, :member)
+    }
+  }
+}
+
+// Returns their ids.
+fn invited_managers(accounts: members.Members) -> List<Text> {
+  accounts.list().items
+    .filter(member => member.invited and roles.with_rank(member.role) is :manager)
+    .map(member => member.id)
 }

@@ -67,11 +67,24 @@ pub ResponseIndexes is store.Indexes<Text, Private<Response>> {
   }
 }
 
+// Who last gave an invitation its role of manager. One that was saved before this was recorded
+// counts as given by every manager.
+pub type Sponsor = manager(id: Text) | every_manager
+
+// Someone who has only been invited isn't a manager yet.
+pub fn is_active_manager(accounts: members.Members, id: Str) -> Bool {
+  member = accounts.get(id) else return false
+  roles.with_rank(member.role) is :manager and not member.invited and not member.disabled
+}
+
 pub type State {
   pub club: Club = Club { name: "Our club", anyone_may_join: true },
 
   // By user id. Show these to others, and not email addresses.
   pub names: store.Table<Text, UserName> = store.Table(),
+
+  // By the user id of each person who is invited as a manager, until they accept.
+  pub sponsors: store.Table<Text, Sponsor> = store.Table(),
 
   // By id.
   pub features: store.Table<Text, Feature, store.InMemory, FeatureIndexes> = store.Table(),
@@ -139,13 +152,29 @@ pub State is saved_state.Stored {
   // nothing is saved.
   fn rules(before: State, after: State, edit tx: saved_state.Tx) {
     // A new table won't compile until it's listed here. Give it a rule, or write `name: _`.
-    State { club, names, features, responses } = after
+    State { club, names, sponsors, features, responses } = after
     is_manager = tx.role >= Role.manager.rank()
 
     only_own_name = names.all_changes(before.names, (member_id, _, _) => member_id == tx.user_id)
     kept_names =
       tx.keeps_rule("only a manager can set someone else's name", only_own_name or is_manager)
     proved require kept_names
+
+    // This reads every sponsor, since a change that removes a manager needn't touch their rows.
+    still_sponsored = sponsors.all().values().all(sponsor => match sponsor {
+      :manager(id) => is_active_manager(tx.members, id)
+      :every_manager => true
+    })
+
+    tx.guard_rule("an invitation's sponsor is still a manager", still_sponsored)
+
+    is_recorded = tx.members.new_roles().all(given => {
+      roles.with_rank(given.role) is not :manager
+        or tx.members.get(given.id)?.invited != true
+        or sponsors.get(given.id) == Sponsor.manager(tx.user_id)
+    })
+
+    tx.guard_rule("whoever makes an invitee a manager is their sponsor", is_recorded)
 
     kept_club =
       tx.keeps_rule("only a manager can change the settings", is_manager or club == before.club)

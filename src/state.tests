@@ -1,6 +1,7 @@
 // These tests break each rule in `State.rules` on purpose. The mutations never do, so nothing else
 // would notice if a rule were weakened or removed.
 
+import system
 import ./response { Answer }
 
 fn all_on(feature_id: Str, owner: Str) -> Private<Response> {
@@ -80,6 +81,50 @@ test "every answer of a new response has to be about a current feature, even one
 test "a feature that nobody has rated can be deleted" {
   id = each("parking", "pool")
   expect is_allowed("meg", manager, current => current.features.remove(id))
+}
+
+// Returns the id of a new account.
+fn add_account(edit tx: saved_state.Tx, name: Str, role: Role, is_invited: Bool) -> Text {
+  with Fs, Disk, FileInfo, FileControl = system.FakeDisk(), Env = system.FakeEnv {} {
+    with saved_state.Store = database.open() {
+      password = if is_invited {
+        members.no_password()
+      } else {
+        members.hash_password("a-password", database)
+      }
+
+      id = members.add_account(edit tx, name, password, database).id
+      members.set_role(edit tx, id, role.rank(), members.allowed_by_app(), database)
+      id
+    }
+  }
+}
+
+test "an invitation's sponsor is still a manager" {
+  role = each(Role.member, Role.manager)
+  (is_invited, is_disabled) = (each(false, true), each(false, true))
+  var after = State {}, tx = saved_state.fake_tx("meg", Moment.epoch(), manager)
+  bo = add_account(edit tx, "bo", role, is_invited)
+  if is_disabled {
+    members.disable(edit tx, bo, members.allowed_by_app(), database)
+  }
+
+  after.sponsors.put("xi", :manager(bo))
+  saved_state.run_rules(after, after, edit tx)
+  if role is :manager and not is_invited and not is_disabled {
+    expect tx.broken_rule is none
+  } else {
+    expect tx.broken_rule?.text() == "an invitation's sponsor is still a manager"
+  }
+}
+
+test "whoever makes an invitee a manager is their sponsor" {
+  role = each(Role.member, Role.manager)
+  var after = State {}, tx = saved_state.fake_tx("meg", Moment.epoch(), manager)
+  xi = add_account(edit tx, "xi", role, is_invited: true)
+  if each(false, true) { after.sponsors.put(xi, :every_manager) }
+  saved_state.run_rules(State {}, after, edit tx)
+  expect (tx.broken_rule is none) == (role is :member)
 }
 
 test "the limits on a name, a description and a note count characters" {
