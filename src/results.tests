@@ -169,3 +169,58 @@ test "pages that follow one feature each show their own part, until their member
     expect not dis.received_text().contains(new_totals)
   })
 }
+
+// Each of these members puts all their points on the showers. This returns the manager.
+fn gym_with_showers_rated(fours: Int, threes: Int) -> TestClient {
+  meg = open_gym()
+  for i in 0..fours + threes {
+    respond(joined("member{i}"), [("Showers", if i < fours { 4 } else { 3 }, 20)])
+  }
+
+  meg
+}
+
+test "an average just short of being liked is 3.4 wherever it's written or read out"
+    with test_tabs {
+  play(() => {
+    meg = gym_with_showers_rated(fours: 6, threes: 7)
+    expect_showers(meg, "400", "Real problem", points: 260, average: "3.4", raters: 13)
+    respond(meg, [("Showers", 4, 20)])
+    expect_showers(meg, "420", "Valued", points: 280, average: "3.5", raters: 14)
+  })
+}
+
+fn expect_showers(
+  reader: TestClient,
+  score: Str,
+  label: Str,
+  points: Int,
+  average: Str,
+  raters: Int,
+) {
+  tab = reader.open_tab("/")
+  summary: Text = "{points} points · rated {average} by {raters} members"
+  expect tab.texts(css(".repairs small"))[0] == summary
+  expect tab.texts(css(".repairs .verdict"))[0] == label
+  expect tab.texts(css(".leader dd")) == ["Showers", summary]
+  for name in ["aria-label", "data-tip"] {
+    expect tab.attribute(css(".dot"), name) == "Showers: {summary}"
+  }
+
+  tab.click(css(".repairs a", text: "Showers"))
+  expect tab.texts(css(".stats dd")).join(" ") == "1 {score} {points} {average}"
+}
+
+test "an average of exactly 3.45 is 3.4, even once it's retired, but its dot is at 3.45"
+    with test_tabs {
+  play(() => {
+    meg = gym_with_showers_rated(fours: 9, threes: 11)
+    expect_showers(meg, "620", "Real problem", points: 400, average: "3.4", raters: 20)
+    expect position(meg.open_tab("/"), ".dot circle", "cx") == "295.4"
+    retire(meg, "Showers")
+    tab = meg.open_tab("/")
+    expect tab.texts(css(".retired small")) == ["400 points · rated 3.4 by 20 members"]
+    tab.click(css(".retired a"))
+    expect tab.texts(css(".stats dd")) == ["–", "620", "400", "3.4"]
+  })
+}
