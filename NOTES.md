@@ -27,6 +27,7 @@ The repair list:
 - A feature's score is each member's points for it, times how far their rating falls short of 5, added up.
 - A higher score is always higher on the list, and equal scores share a place.
 - Complaints that nobody spent a point on add nothing to a score.
+- An average is shown as 3.5 or more exactly when the feature is liked.
 
 Upgrades:
 - A club that's already saved still opens, with the same responses, scores, places and labels.
@@ -43,6 +44,7 @@ The rest:
 - Ratings are whole numbers from 1 to 5. A rated feature may get no points, or all twenty.
 - Features with equal scores are listed in the manager's order.
 - A feature is *important* if it has some points, and at least an even share of those on current features. It's *liked* if its plain average rating, before rounding, is at least 3.5. Those give its label: Real problem (important, not liked), Valued (both), Minor gripe (neither) or Doing fine (only liked).
+- An average is written to the nearest tenth, except that one of at least 3.45 and below 3.5 is written as 3.4. Its dot is at the exact average.
 - Two features can't have the same name, whatever its case or spacing, even if one is retired. A name has up to 40 characters. A description has up to 140.
 - A retired feature can be brought back, with the ratings that it still has. A member who saves a new response meanwhile loses theirs for it, and their form warns them first.
 - A manager can mark a repair planned, under way or fixed, with a note of up to 500 characters. That never changes a score. Members who rated it before it was fixed are asked to look again, until they next save.

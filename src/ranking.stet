@@ -1,5 +1,5 @@
 // Puts features in order, and says which quarter of the chart each is in.
-import ../share/scale { liked_tenths }
+import ../share/scale
 import ./tally { Tally }
 
 pub type Verdict = problem | valued | gripe | fine | unrated
@@ -39,7 +39,7 @@ fn judge(tally: Tally, tallies: [Tally]) -> Verdict {
   if tally.raters == 0 { return :unrated }
   verdict_for(
     is_important: tally.points > 0 and tally.points * tallies.size >= tallies.sum(it => it.points),
-    is_liked: 10 * tally.rating_total >= liked_tenths * tally.raters,
+    is_liked: scale.is_liked(tally.rating_total, tally.raters),
   )
 }
 

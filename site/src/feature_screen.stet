@@ -7,7 +7,7 @@ import ../../src/account
 import ../../src/responses
 import ../../src/results
 import ../../src/tally { Band }
-import ./figures { Bar, VerdictBadge, average_rating }
+import ./figures { Bar, VerdictBadge, average_text }
 import ./layout { Shell }
 import ./repair_news { RepairNews }
 
@@ -43,7 +43,7 @@ view FeatureScreen(id: Text) at "/results/{id}" in Shell {
     <div><dt>"Score"</dt><dd>{@found.tally.score.with_commas()}</dd></div>
     <div><dt>"Points given"</dt><dd>{@found.tally.points.with_commas()}</dd></div>
     <div>
-      <dt>"Average rating"</dt><dd>{average_rating(@found.tally)?.to_fixed(1) else "–"}</dd>
+      <dt>"Average rating"</dt><dd>{average_text(@found.tally) else "–"}</dd>
     </div>
   </dl>
   <div class="columns">

@@ -1,4 +1,5 @@
 // How the results are put into words.
+import ../../share/scale { is_liked, liked_tenths }
 import ../../src/ranking { Verdict }
 import ../../src/tally { Tally }
 
@@ -10,14 +11,22 @@ pub table verdict_label(verdict: Verdict) -> Str {
   :unrated => "Not rated yet"
 }
 
+// This is for placing a dot. To write an average, use `average_text`.
 pub fn average_rating(tally: Tally) -> F64? {
   if tally.raters == 0 { none } else { F64(tally.rating_total) / F64(tally.raters) }
 }
 
+// An average that isn't liked is never rounded up to the mark for being liked.
+pub fn average_text(tally: Tally) -> Text? {
+  average = try average_rating(tally)
+  if is_liked(tally.rating_total, tally.raters) { return average.to_fixed(1) }
+  min(average, F64(liked_tenths - 1) / 10.0).to_fixed(1)
+}
+
 pub fn summary(tally: Tally) -> Text {
-  average = average_rating(tally) else return "No ratings or points"
+  average = average_text(tally) else return "No ratings or points"
   points = tally.points.with_noun("point", "points")
-  "{points} · rated {average.to_fixed(1)} by {tally.raters.with_noun("member", "members")}"
+  "{points} · rated {average} by {tally.raters.with_noun("member", "members")}"
 }
 
 pub view VerdictBadge(verdict: Verdict) {
