@@ -136,6 +136,14 @@ test "the form counts the points, and saves only when they come to twenty" with 
   })
 }
 
+test "the form warns that the totals can give a response away" with test_tabs {
+  play(() => {
+    tab = open_gym().open_tab("/respond")
+    warning = "The totals change as soon as you save, so someone watching them could work out what you said."
+    expect tab.has_text(css(".response"), "are only shown the totals. {warning}")
+  })
+}
+
 test "choosing Don't use gives a feature's points back, and drops its rating" with test_tabs {
   play(() => {
     (_, ann) = (open_gym(), joined("ann"))
