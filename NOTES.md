@@ -10,7 +10,7 @@ Who may see and do what:
 - A visitor sees the club's name, and can sign in or join. Nothing else.
 - A member sees the repair list, the chart and each feature's totals. They can save, replace and withdraw their own response.
 - A manager can also list features, post news of repairs, name the club, and look after accounts.
-- Nobody is shown whose a rating is, or who has responded, and that includes managers. The live totals can still give a response away.
+- Nobody is shown whose a rating is, or who has responded, and that includes managers. The live totals can still give a response away, and the form says so.
 
 Invitations:
 - Nobody becomes a manager by accepting an invitation whose role came from a manager who has since been disabled or demoted. Question 1 has the one case that the app can't see.

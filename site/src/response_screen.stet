@@ -115,7 +115,7 @@ view ResponseForm(mine: MyResponse, listed: List<Feature>) {
       }
     </ul>
     <p class="muted">
-      "Saving replaces your earlier response. Other people, including the manager, are only shown the totals."
+      "Saving replaces your earlier response. Other people, including the manager, are only shown the totals. The totals change as soon as you save, so someone watching them could work out what you said."
     </p>
     <div class="save-bar">
       <Purse left={@left}/>
