@@ -210,6 +210,25 @@ test "the purse counts a number however the member's keyboard writes it" with te
   })
 }
 
+test "the purse doesn't call the points spent while a field refuses its entry" with test_tabs {
+  play(() => {
+    (_, ann) = (open_gym(), joined("ann"))
+    tab = ann.open_tab("/respond")
+    fill_in(tab, [("Showers", 2, 20), ("Music", 1, 0)])
+    tab.type("Points for Music", each("２５", "abc"))
+    expect tab.texts(css(".purse")) == ["Check your points"]
+    tab.click("Save response")
+    expect saved_marks(ann).is_empty()
+
+    tab.type("Points for Music", "25")
+    expect tab.texts(css(".purse")) == ["25 points too many"]
+    for nothing in ["0", ""] {
+      tab.type("Points for Music", nothing)
+      expect tab.texts(css(".purse")) == ["All 20 points spent"]
+    }
+  })
+}
+
 test "a member is told before a save drops a rating that had no points" with test_tabs {
   play(() => {
     (meg, ann) = (open_gym(), joined("ann"))
