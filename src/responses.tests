@@ -229,6 +229,39 @@ test "the purse doesn't call the points spent while a field refuses its entry" w
   })
 }
 
+table Key    | typed: Str {
+  zero       | "0"
+  five       | "5"
+  wide_zero  | "０"
+  wide_five  | "５"
+  minus      | "-"
+  point      | "."
+  letter     | "a"
+  space      | " "
+  wide_space | "\u{3000}"
+}
+
+type Keys = List<Key> where it.size <= 3
+
+test "the purse says that all is spent just when the points can be saved" (
+  keys: Keys,
+  leaves_five: Bool,
+) with test_tabs {
+  set_time_limit(2m)
+  play(() => {
+    meg = open_gym()
+    tab = meg.open_tab("/respond")
+    fill_in(tab, [("Showers", 2, if leaves_five { 15 } else { 20 }), ("Music", 1, 0)])
+    tab.type("Points for Music", keys.map(it => it.typed).join(""))
+    says_spent = tab.is_visible("All 20 points spent")
+
+    // If five are left, an entry that's refused gets one of the other messages.
+    expect not (leaves_five and tab.is_visible("Check your points"))
+    if tab.is_enabled("Save response") { tab.click("Save response") }
+    expect says_spent == (not saved_marks(meg).is_empty())
+  })
+}
+
 test "a member is told before a save drops a rating that had no points" with test_tabs {
   play(() => {
     (meg, ann) = (open_gym(), joined("ann"))
