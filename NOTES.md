@@ -49,6 +49,7 @@ The rest:
 - A retired feature can be brought back, with the ratings that it still has. A member who saves a new response meanwhile loses theirs for it, and their form warns them first.
 - A manager can mark a repair planned, under way or fixed, with a note of up to 500 characters. That never changes a score. Members who rated it before it was fixed are asked to look again, until they next save.
 - If a member's response or the list of features changes while they're editing, their first Save is stopped so that they can look again. A feature that has gone leaves their form, and its points come back.
+- While a points field holds an entry that it refuses, the purse says "Check your points" in place of "All 20 points spent", and Save only points out that field. A blank field counts as 0.
 - On the chart, features with the same figures share a dot, an unrated one has none, and a name is left off if there's no room for it.
 - A new club is called "Our club", and anyone can join it. Making it invitation only also stops anyone who is partway through joining.
 - An invitation owes its role of manager to its *sponsor*: whoever last gave it that role, by inviting, by inviting again or by "Make manager". One saved before sponsors were recorded counts as given by every manager.

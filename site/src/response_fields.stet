@@ -12,6 +12,11 @@ pub fn typed_points(line: Draft<Line>) -> Int {
   number.clamp(0, 999)
 }
 
+// A blank field isn't refused, since it counts as 0.
+pub fn has_refused_points(line: Draft<Line>) -> Bool {
+  line.points.value() is none and not line.points.text().is_blank()
+}
+
 // One feature's rating and points. `left` is how many points the member hasn't spent, and
 // `children` goes under the name.
 pub view LineFields(edit line: Draft<Line>, left: Int, children: view()) {
@@ -93,13 +98,17 @@ pub view LineFields(edit line: Draft<Line>, left: Int, children: view()) {
 }
 
 // The points that are left, as a row of coins.
-pub view Purse(left: Int) {
+pub view Purse(left: Int, has_refused_entry: Bool) {
+  live needs_check = left == 0 and has_refused_entry
+
   <div class="purse">
-    <strong role="status" class.danger={left < 0}>
+    <strong role="status" class.danger={left < 0 or @needs_check}>
       if left > 0 {
         "{left.with_noun("point", "points")} left to spend"
       } else if left < 0 {
         "{left.abs().with_noun("point", "points")} too many"
+      } else if @needs_check {
+        "Check your points"
       } else {
         "All {budget} points spent"
       }

@@ -11,7 +11,7 @@ import ../../src/features { Feature }
 import ../../src/responses { MyResponse }
 import ./layout { Shell }
 import ./repair_news { is_fixed_since_rated }
-import ./response_fields { LineFields, Purse, typed_points }
+import ./response_fields { LineFields, Purse, has_refused_points, typed_points }
 
 view ResponseScreen() at "/respond" in Shell {
   live mine = await Server.responses.mine()
@@ -118,7 +118,7 @@ view ResponseForm(mine: MyResponse, listed: List<Feature>) {
       "Saving replaces your earlier response. Other people, including the manager, are only shown the totals. The totals change as soon as you save, so someone watching them could work out what you said."
     </p>
     <div class="save-bar">
-      <Purse left={@left}/>
+      <Purse left={@left} has_refused_entry={@draft.lines.any(has_refused_points)}/>
       <button class="primary" disabled={@left != 0}>"Save response"</button>
     </div>
   </form>
