@@ -1,9 +1,13 @@
 // The screens on a phone.
+import calls { Edit }
 import test_tabs { BrowserTab, css }
-import server/scenarios { TestClient }
+import server/scenarios { TestClient, anonymous, becomes_true, wait }
 import ./account { signed_in }
-import ./features { add_feature }
+import ./club { Settings }
+import ./features { News, Wording, add_feature, feature_named, retire }
 import ./main { play }
+import ./people
+import ./responses { respond }
 
 with scenarios, test_tabs
 
@@ -22,4 +26,62 @@ test "a feature's own page shows the whole of a long name" {
     expect tab.texts(css("h1")) == [name]
     expect not tab.overflows_horizontally(css("html, main, h1"))
   })
+}
+
+test "no screen is too wide, with every text as long as it may be and in one word" {
+  set_time_limit(3m)
+  (name, unrated) = ("W".repeat(40), "M".repeat(40))
+  play(() => {
+    meg = signed_in("meg")
+    club = meg.send(Server.club.settings())
+    _ = meg.send(Server.club.update(Edit.of(club, Settings { ..club, name })))
+    meg.send(Server.people.invite("W".repeat(100), "{"w".repeat(64)}@example.com", :member))
+    id = meg.send(Server.features.add(Wording { name, description: "W".repeat(140) }))
+    for other in [unrated, "Music"] { _ = add_feature(meg, other) }
+    respond(meg, [(name, 1, 20)])
+    wait(1m)
+    news = News { stage: :fixed, note: "W".repeat(500) }
+    _ = meg.send(Server.features.post_news(id, Edit.of(feature_named(meg, name).news, news)))
+
+    tab = open_on_phone(meg, "/")
+    var too_wide = List<Text>()
+    for address in [
+      Text("/"),
+      "/results/{id}",
+      "/respond",
+      "/people",
+      "/settings",
+      "/account",
+      "/features",
+    ] {
+      tab.visit(address)
+      if is_too_wide(tab) { too_wide.push(address) }
+    }
+
+    for (address, button) in [
+      (Text("/features"), Text("Edit {name}")),
+      ("/features", "Retire {name}"),
+      ("/features", "Delete {unrated}"),
+      ("/results/{id}", "Post news"),
+    ] {
+      tab.visit(address)
+      tab.click(button)
+      if is_too_wide(tab) { too_wide.push(button) }
+      tab.click("Cancel")
+    }
+
+    tab.visit("/respond")
+    tab.type("Points for {name}", "19")
+    retire(meg, name)
+    expect becomes_true(10s, () => tab.has_text(css("body"), "was taken off the list"))
+    if is_too_wide(tab) { too_wide.push("the warnings of a retired feature") }
+    if is_too_wide(open_on_phone(meg, "/")) { too_wide.push("the retired list") }
+    if is_too_wide(open_on_phone(anonymous(), "/")) { too_wide.push("the welcome") }
+    expect too_wide == []
+    expect tab.bounding_box(css(".brand")).height <= tab.bounding_box(css(".shell > header")).height
+  })
+}
+
+fn is_too_wide(tab: BrowserTab) -> Bool {
+  tab.overflows_horizontally(css("html, main, dialog, h1, h2, p, li, .pitch"))
 }
