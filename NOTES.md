@@ -51,6 +51,7 @@ The rest:
 - If a member's response or the list of features changes while they're editing, their first Save is stopped so that they can look again. A feature that has gone leaves their form, and its points come back.
 - While a points field holds an entry that it refuses, the purse says "Check your points" in place of "All 20 points spent", and Save only points out that field. A blank field counts as 0.
 - On the chart, features with the same figures share a dot, an unrated one has none, and a name is left off if there's no room for it.
+- A long name wraps to fit the screen, even if it has no space. In the header, the club's name is cut short after two lines.
 - A new club is called "Our club", and anyone can join it. Making it invitation only also stops anyone who is partway through joining.
 - An invitation owes its role of manager to its *sponsor*: whoever last gave it that role, by inviting, by inviting again or by "Make manager". One saved before sponsors were recorded counts as given by every manager.
 - When a manager is disabled or demoted, each unaccepted invitation that they sponsor becomes an invitation to be a member, at the same moment. Its link still works, and any remaining manager can make that person a manager again. Bringing the removed manager back restores nothing.

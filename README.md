@@ -55,7 +55,7 @@ NOTES.md has the rules. To read the code, start with src/response.stet, src/stat
 - That a removed manager's invitations lose their role. src/invitations.tests compares the roles with a plain model, and opens clubs that the release before saved.
 - The rest of accounts and invitations, and closing the club to newcomers. The compiler refuses the library's calls for setting someone else's password or address.
 - That a save stays cheap while a crowd watches the results (test/crowd.mjs).
-- Everything on the page. That includes the averages, which it works out from the proved totals, the chart, the warning before a save drops a rating, and asking members to look again.
+- Everything on the page. That includes the averages, which it works out from the proved totals, and that one reads 3.5 or more just when its feature is liked. It also includes the chart, the purse, fitting a phone, the warning before a save drops a rating, and asking members to look again.
 
 ## Stet's parts
 The page uses the starter's look, data_table, sortable, icons, dialog, menus, toasts and tooltips. The repair list and the response form aren't data tables, since neither should be sorted or paged: one is a ranking, and the other a form. Stet has no chart, so that's plain SVG.

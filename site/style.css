@@ -16,6 +16,10 @@
 /* So that the browser scrolls a control clear of the header when it gets the focus. */
 html { scroll-padding-top: 5rem }
 
+/* What people write may have no space to wrap at. The header has room for only two lines. */
+h1, h2, p, .brand { overflow-wrap: anywhere }
+.brand span { display: -webkit-box; -webkit-box-orient: vertical; -webkit-line-clamp: 2; overflow: hidden }
+
 .rating-1 { --tone: var(--rating-1) }
 .rating-2 { --tone: var(--rating-2) }
 .rating-3 { --tone: var(--rating-3) }

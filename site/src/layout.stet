@@ -44,7 +44,7 @@ pub view Shell(children: view()) in Layout {
 
   <div class="shell">
     <header>
-      <a class="brand" href="/"><Icon name={icons.wrench}/>{@about.name}</a>
+      <a class="brand" href="/"><Icon name={icons.wrench}/><span>{@about.name}</span></a>
       <nav>
         <a href="/" aria-current={current("results")}><Icon name={icons.list_ordered}/>"Results"</a>
         <a href="/respond" aria-current={current("respond")}><Icon name={icons.coins}/>"Respond"</a>

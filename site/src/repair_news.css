@@ -1,1 +1,1 @@
-.note { white-space: pre-line; overflow-wrap: anywhere }
+.note { white-space: pre-line }
