@@ -14,7 +14,7 @@ NOTES.md has the rules. To read the code, start with src/response.stet, src/stat
 - Each account has one response, including yours. The app can't tell who is behind an address, so someone with several addresses has several says. Making the club invitation only leaves that up to the managers.
 - A disabled member's response keeps counting, and they can't sign in to change or withdraw it.
 - Only people who have signed in see the totals, but those change with each save. Someone who watches them could work out what a member said, so don't promise secrecy.
-- When you disable or demote a manager, anyone whom they invited as a manager is then invited as a member. Someone who has already accepted stays a manager, so look over the People screen.
+- When you disable or demote a manager, each invitation that they last gave the role of manager becomes an invitation to be a member. Someone who has already accepted stays a manager, so look over the People screen.
 - Go by the score for what to fix first. A label only names a quarter of the chart, by the plain average, so a Real problem can score 0, and a Minor gripe can top the list.
 
 ## How sure it is
