@@ -6,7 +6,9 @@ pub const top_mark = 5
 // A feature is liked if its average rating is at least 3.5.
 pub const liked_tenths = 35
 
-pub fn is_liked(rating_total: Int, raters: Int) -> Bool { 10 * rating_total >= liked_tenths * raters }
+pub fn is_liked(rating_total: Int, raters: Int) -> Bool {
+  10 * rating_total >= liked_tenths * raters
+}
 
 pub type Rating = Int where 1 <= it <= top_mark, "Choose a rating from 1 to 5."
 pub type Points = Int where 0 <= it <= budget, "Give from 0 to 20 points."
