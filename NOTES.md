@@ -1,19 +1,17 @@
 # Notes
 
 ## Open questions
-Both are about invitations that were saved before the app recorded who gave their role. Each has the answer that the app gives today.
-1. **What if a manager was removed before the upgrade?** If the club has a disabled manager, those invitations become invitations to be a member as it's upgraded, since they count as given by every manager. A manager who was demoted, or was enabled again, left no trace, so then they keep their role. The alternative is to lower them all in every club.
-2. **Does "every manager" include someone who is only invited as one?** No, since they couldn't have given a role. Disabling or demoting them changes no other invitation.
+None.
 
 ## Rules that always hold
 Who may see and do what:
 - A visitor sees the club's name, and can sign in or join. Nothing else.
-- A member sees the repair list, the chart and each feature's totals. They can save, replace and withdraw their own response.
-- A manager can also list features, post news of repairs, name the club, and look after accounts.
-- Nobody is shown whose a rating is, or who has responded, and that includes managers. The live totals can still give a response away, and the form says so.
+- A member sees the repair list, the chart and each feature's totals, in every round. They can save, replace and withdraw their own response.
+- A manager can also list features, post news of repairs, start a new round, name the club, and look after accounts.
+- Nobody is shown whose a rating is, or who responded in any round, and that includes managers. The totals can still give a response away, and the form says so.
 
 Invitations:
-- Nobody becomes a manager by accepting an invitation whose role came from a manager who has since been disabled or demoted. Question 1 has the one case that the app can't see.
+- Nobody becomes a manager by accepting an invitation whose role came from a manager who has since been disabled or demoted. The one exception is a removal that left no trace, before sponsors were recorded (below).
 
 Responses:
 - A response counts only if it spends exactly twenty points.
@@ -21,7 +19,13 @@ Responses:
 - A member has at most one response. Saving a new one replaces the old one completely.
 - Nobody can add, change or remove someone else's response. Nor can a manager.
 - A new response rates only features that are listed and not retired.
-- A feature that someone has rated can't be renamed or deleted, since that would change what they said.
+- A feature that's rated in a saved response or a closed round can't be renamed or deleted, since that would change what was said.
+
+Rounds:
+- Rounds are numbered from 1, and exactly one is open. Only a manager closes it, and only once it has a response.
+- A closed round's results are exactly those at the moment it closed, and nothing that anyone does later changes them.
+- A response counts once, and only in the round in which its member saved it.
+- Starting a round changes nobody's ratings or points.
 
 The repair list:
 - A feature's score is each member's points for it, times how far their rating falls short of 5, added up.
@@ -30,15 +34,17 @@ The repair list:
 - An average is shown as 3.5 or more exactly when the feature is liked.
 
 Upgrades:
-- A club that's already saved still opens, with the same responses, scores, places and labels.
+- A club that's already saved still opens, with the same responses, scores, places and labels. Responses from before there were rounds belong to Round 1.
 
 ## Other rules
 The owner has settled these:
 - A manager may retire any feature, and edit any description.
 - There's one response for each account, a manager's included. The app can't tell who is behind an address.
-- A disabled member can't sign in, and their response keeps counting.
+- A disabled member can't sign in, and their response keeps counting until its round closes.
 - The totals are live, and need a sign-in.
 - Labels name the chart's quarters, by the plain average, so that a loud gripe stays visible. The score alone gives the order.
+- If a club from before sponsors were recorded has a disabled manager, its invitations become invitations to be a member as it's upgraded. A manager who was demoted, or was enabled again, left no trace, so then they keep their role.
+- Someone who is only invited as a manager isn't one of "every manager", so disabling or demoting them changes no other invitation.
 
 The rest:
 - Ratings are whole numbers from 1 to 5. A rated feature may get no points, or all twenty.
@@ -49,8 +55,15 @@ The rest:
 - A retired feature can be brought back, with the ratings that it still has. A member who saves a new response meanwhile loses theirs for it, and their form warns them first.
 - A manager can mark a repair planned, under way or fixed, with a note of up to 500 characters. That never changes a score. Members who rated it before it was fixed are asked to look again, until they next save.
 - If a member's response or the list of features changes while they're editing, their first Save is stopped so that they can look again. A feature that has gone leaves their form, and its points come back.
+- Starting a round is refused if the one that was open when the manager was asked to confirm has since closed.
+- A response from an earlier round fills in its member's form, and the front page asks them to respond again. Saving it counts, even unchanged. Until then, a feature's page doesn't show their own part.
+- If the round changes while a form is open, its first Save is stopped and says why, even if nothing was typed. What was typed stays.
+- Withdrawing erases the saved response, whichever round it's from, and blanks the form, unsaved typing included.
+- A score per response is written to one decimal, with halves rounded up. It's compared, as written, with the round just before, if the feature was rated and not retired when that closed. A closed round's list keeps its comparisons.
+- A feature's history has a row for each round in which it has ratings, newest first.
+- Results are called early while the open round has some responses, but fewer than half of the last round's.
 - While a points field holds an entry that it refuses, the purse says "Check your points" in place of "All 20 points spent", and Save only points out that field. A blank field counts as 0.
-- On the chart, features with the same figures share a dot, an unrated one has none, and a name is left off if there's no room for it.
+- On the chart, features with the same figures share a dot ("Sauna and 1 more"), an unrated one has none, and a name is left off if there's no room for it.
 - A long name wraps to fit the screen, even if it has no space. In the header, the club's name is cut short after two lines.
 - A new club is called "Our club", and anyone can join it. Making it invitation only also stops anyone who is partway through joining.
 - An invitation owes its role of manager to its *sponsor*: whoever last gave it that role, by inviting, by inviting again or by "Make manager". One saved before sponsors were recorded counts as given by every manager.
