@@ -101,7 +101,7 @@ fn label_text(name: Str, others: Int) -> Text {
   }
 
   if text != name { text.add("…") }
-  if others > 0 { text.add(" +{others}") }
+  if others > 0 { text.add(" and {others} more") }
   text
 }
 

@@ -7,7 +7,7 @@ fn spot(name: Str, rating: F64, points: Int) -> Spot { Spot { name, rating, poin
 
 test "features with the same figures share a dot" {
   dots = place_dots([spot("Wifi", 2.0, 0), spot("Pool", 2.0, 9), spot("Music", 2.0, 0)], 20)
-  expect dots.map(dot => dot.label?.text else "") == ["Wifi +1", "Pool"]
+  expect dots.map(dot => dot.label?.text else "") == ["Wifi and 1 more", "Pool"]
   expect dots[0].spots == [0, 2]
 }
 
