@@ -35,22 +35,31 @@ pub fn own_response(db: State, user: User) -> Response? {
   stored.read(private_rows.read_as(user.id))
 }
 
-// Every member may see each feature's totals. This is the only way to other people's responses, and
-// nothing that it returns says whose they are.
-pub fn tallies(db: State) -> List<Tally> {
-  // There's one for each feature, and it counts every saved response once.
-  claim result.map(it => it.feature_id) == features(db).map(((id, _)) => id)
-  claim is_permutation(result.map(it => it.feature_id), db.features.entries().map(((id, _)) => id))
-  claim every it in result { it.adds_up(db.saved_responses()) }
+pub data Totals { response_count: Int, tallies: List<Tally> }
 
-  responses = db.responses.all().values().map(stored => {
+// Every member may see the open round's totals. This is the only way to other people's responses,
+// and nothing that it returns says whose they are.
+pub fn totals(db: State) -> Totals {
+  claim result.response_count == db.open_responses().size
+
+  // There's a tally for each feature, and it counts each of the open round's responses once.
+  claim result.tallies.map(it => it.feature_id) == features(db).map(((id, _)) => id)
+  claim is_permutation(
+    result.tallies.map(it => it.feature_id),
+    db.features.entries().map(((id, _)) => id),
+  )
+  claim every it in result.tallies { it.adds_up(db.open_responses()) }
+
+  var responses = db.responses.all().values().map(stored => {
     copy (stored.read(private_rows.read_as(stored.owner)) else panic("its owner can read it"))
   })
 
   prove identical(responses[..], db.saved_responses())
+  responses.retain(it => it.round == db.open_round())
+  prove identical(responses[..], db.open_responses())
   listed = features(db)
-  totals = listed.map(((id, _)) => tally.add_up(responses, id))
-  prove identical(totals.map(it => it.feature_id), listed.map(((id, _)) => id))
+  tallies = listed.map(((id, _)) => tally.add_up(responses, id))
+  prove identical(tallies.map(it => it.feature_id), listed.map(((id, _)) => id))
   proof permutation_map(listed, db.features.entries(), ((id, _)) => id)
-  totals
+  Totals { response_count: responses.size, tallies }
 }

@@ -17,6 +17,7 @@ test "each route keeps users apart" with scenarios {
     :shared("/_calls/reset/*"),
     :shared("/_calls/features/list"),
     :shared("/_calls/results/*"),
+    :shared("/_calls/rounds/* except /_calls/rounds/start_next"),
   ])
 }
 
@@ -110,6 +111,7 @@ fn set_up_users(name: Str) -> Customer {
       "/_calls/people/*",
       "/_calls/club/* except /_calls/club/about",
       "/_calls/features/* except /_calls/features/list",
+      "/_calls/rounds/start_next",
     ],
     refused: [(signed_out, "/_calls/account/me")],
     leavers: [(leaver, meg.new_call(Server.people.set_disabled(leaver_id, true)))],

@@ -16,18 +16,19 @@ import server/saved_state
 import ./access
 import ./people
 import ./results
+import ./rounds
 import ./routes
 import ./state { database }
 
 // Only these can look inside a saved response. This doesn't cover a copy of one.
 claim never uses private_rows.read_as except [
   access.own_response,
-  access.tallies,
+  access.totals,
   state.State.rules,
 ]
 
-// Only these can show the totals, and each needs a signed-in caller.
-claim never uses access.tallies except [results.all, results.one]
+// Only these can add up the responses, and each needs a signed-in caller.
+claim never uses access.totals except [results.all, results.one, rounds.start_next]
 
 // Nothing else changes an account with no manager's say, and this only lowers an invitee's role.
 claim never uses members.allowed_by_app except [people.upgrade_old_invitations]

@@ -4,7 +4,8 @@ import ../share/scale { Points, Rating, budget }
 // Points only come with a rating, so they can't be on a feature that wasn't rated.
 pub data Answer { feature_id: Text, rating: Rating, points: Points }
 
-pub data Response { answers: List<Answer>, saved_at: Moment }
+// It counts only in `round`. One that was saved before there were rounds belongs to the first.
+pub data Response { answers: List<Answer>, saved_at: Moment, round: Int = 1 }
   where answers.sum(answer => Int(answer.points)) == budget and has_no_repeats(answers)
 
 // The brief's numbers, so that neither the `where` nor the scales can be loosened unnoticed.

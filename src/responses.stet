@@ -107,7 +107,7 @@ fn replace_response(edit db: State, member_id: Str, sheet: Sheet, now: Moment) {
     fail calls.invalid("{gone.name} is no longer on the list. Move its points to another feature.")
   }
 
-  response = sheet.to_response(now)
+  response = sheet.to_response(now, db.open_round())
 
   // State.rules needs this, and its proof is unreliable without the step.
   prove every answer in response.answers { db.features.row(answer.feature_id)?.is_retired == false }

@@ -14,11 +14,11 @@ pub data Entry { feature: Feature, place: Int, verdict: Verdict, tally: Tally }
 // A retired feature's figures stay on show, so that retiring one can't bury a problem.
 pub data Retired { feature: Feature, tally: Tally }
 
-pub data Results { response_count: Int, entries: List<Entry>, retired: List<Retired> }
+pub data Results { round: Int, response_count: Int, entries: List<Entry>, retired: List<Retired> }
 
-// Whether this is a saved feature, beside its own figures from every saved response.
+// Whether this is a saved feature, beside its own figures from the open round's responses.
 spec fn belong_together(feature: Feature, tally: Tally, db: State) -> Bool {
-  feature.is_as_saved(db) and tally.feature_id == feature.id and tally.adds_up(db.saved_responses())
+  feature.is_as_saved(db) and tally.feature_id == feature.id and tally.adds_up(db.open_responses())
 }
 
 // The ids of the saved features that are retired, or of those that aren't.
@@ -44,8 +44,8 @@ export query all(_: User, db: State) -> Results {
   work_out(db)
 }
 
-fn work_out(db: State) -> Results {
-  claim result.response_count == db.saved_responses().size
+pub fn work_out(db: State) -> Results {
+  claim result.round == db.open_round() and result.response_count == db.open_responses().size
 
   // Each current feature is on the list once, and each retired one is below it once.
   claim is_permutation(result.entries.map(it => it.feature.id), saved_ids(db, is_retired: false))
@@ -56,11 +56,12 @@ fn work_out(db: State) -> Results {
   claim is_ranked(result.entries)
 
   by_id = features_by_id(db)
-  tallies = access.tallies(db)
+  access.Totals { response_count, tallies } = access.totals(db)
   current = tallies.filter(tally => not by_id[tally.feature_id].is_retired)
   retired = tallies.filter(tally => by_id[tally.feature_id].is_retired)
   results = Results {
-    response_count: db.responses.size(),
+    round: db.open_round(),
+    response_count,
     entries: repair_list(current, by_id),
     retired: retired.map(tally => Retired { feature: by_id[tally.feature_id], tally }),
   }
@@ -74,7 +75,7 @@ fn work_out(db: State) -> Results {
   proof permutation_all(
     results.entries.map(it => it.tally),
     current,
-    it => it.adds_up(db.saved_responses()),
+    it => it.adds_up(db.open_responses()),
   )
   results
 }

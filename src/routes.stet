@@ -9,6 +9,7 @@ import ./people
 import ./reset
 import ./responses
 import ./results
+import ./rounds
 import ./state { database }
 
 // To keep one user from filling the server, add `calls_per_tenant` (`stet doc OVERLOAD`).
@@ -27,6 +28,7 @@ pub fn add(edit router: backend.Router) {
   reset.add_routes(edit router)
   responses.add_routes(edit router)
   results.add_routes(edit router)
+  rounds.add_routes(edit router)
   backend.add_sign_out(edit router, database)
   router.background(() => account_mail.send_codes(database))
   router.background(() => account_mail.send_links(database))

@@ -43,11 +43,11 @@ pub spec fn Sheet.counts(self) -> Bool {
 }
 
 // Returns the response that a sheet makes, or tells the member why it doesn't count.
-pub fn Sheet.to_response(self, now: Moment) -> Response {
+pub fn Sheet.to_response(self, now: Moment, round: Int) -> Response {
   claim succeeds == @counts()
   claim never panics  // So a sheet that doesn't count gets a reason, and not a crash.
   claim if succeeds { result.answers == @answers() }
-  claim if succeeds { @says(result.answers) and result.saved_at == now }
+  claim if succeeds { @says(result.answers) and result.saved_at == now and result.round == round }
 
   if @lines.first_where(line => line.rating is none and line.points > 0) is some(unrated) {
     fail calls.invalid(
@@ -63,5 +63,5 @@ pub fn Sheet.to_response(self, now: Moment) -> Response {
     fail calls.invalid("Spend exactly {budget} points. You've spent {spent}.")
   }
 
-  Response { answers, saved_at: now }
+  Response { answers, saved_at: now, round }
 }

@@ -6,6 +6,7 @@ import server/private_rows { Private }
 import server/saved_state
 import server/store
 import ./response { Response }
+import ./results { Results }
 import ./roles { Role }
 
 // A form shows the message that follows each `where`.
@@ -67,6 +68,10 @@ pub ResponseIndexes is store.Indexes<Text, Private<Response>> {
   }
 }
 
+// The results are kept just as every member was shown them, with their own copy of each feature, so
+// that they depend on nothing that can change.
+pub data ClosedRound { closed_at: Moment, results: Results }
+
 // Who last gave an invitation its role of manager. One that was saved before this was recorded
 // counts as given by every manager.
 pub type Sponsor = manager(id: Text) | every_manager
@@ -92,15 +97,25 @@ pub type State {
   // By user id, so an account can't have two.
   pub responses: store.Table<Text, Private<Response>, store.InMemory, ResponseIndexes> =
     store.Table(),
+
+  // By number, from 1.
+  pub closed_rounds: store.Table<Int, ClosedRound> = store.Table(),
 }
 
 pub State is store.Tables
+
+pub fn State.open_round(self) -> Int { @closed_rounds.size() + 1 }
 
 // Each member's response, once.
 pub spec fn State.saved_responses(self) -> [Response] {
   claim result.size == @responses.entries().size
 
   @responses.entries().filter_map(((_, stored)) => opened(stored))
+}
+
+// Those that the live figures count.
+pub spec fn State.open_responses(self) -> [Response] {
+  @saved_responses().filter(it => it.round == @open_round())
 }
 
 pub fn State.is_rated(self, feature_id: Str) -> Bool {
@@ -152,7 +167,7 @@ pub State is saved_state.Stored {
   // nothing is saved.
   fn rules(before: State, after: State, edit tx: saved_state.Tx) {
     // A new table won't compile until it's listed here. Give it a rule, or write `name: _`.
-    State { club, names, sponsors, features, responses } = after
+    State { club, names, sponsors, features, responses, closed_rounds } = after
     is_manager = tx.role >= Role.manager.rank()
 
     only_own_name = names.all_changes(before.names, (member_id, _, _) => member_id == tx.user_id)
@@ -212,5 +227,30 @@ pub State is saved_state.Stored {
     if not tx.skips_proof {
       proved require if before.has_every_rated_feature() { after.has_every_rated_feature() }
     }
+
+    stays_closed = closed_rounds.all_old_rows(before.closed_rounds, _ => false)
+    kept_closed = tx.keeps_rule("a closed round never changes", stays_closed)
+    proved require kept_closed
+
+    may_close = closed_rounds.all_changes(before.closed_rounds, (round, old_row, _) => {
+      old_row is not none or (is_manager and round == before.open_round())
+    })
+
+    kept_closing = tx.keeps_rule("only a manager closes a round, and only the open one", may_close)
+    proved require kept_closing
+
+    is_same_round = after.open_round() == before.open_round()
+    same_responses = responses.all_changes(before.responses, (_, _, _) => false)
+    kept_responses =
+      tx.keeps_rule("starting a round changes no response", is_same_round or same_responses)
+    proved require kept_responses
+
+    in_open_round = responses.all_changes(before.responses, (_, _, stored) => {
+      row = stored else return true
+      row.read(private_rows.read_as(row.owner))?.round == before.open_round()
+    })
+
+    kept_round = tx.keeps_rule("a new response is in the open round", in_open_round)
+    proved require kept_round
   }
 }

@@ -4,21 +4,27 @@
 import system
 import ./response { Answer }
 
-fn all_on(feature_id: Str, owner: Str) -> Private<Response> {
+fn all_on(feature_id: Str, owner: Str, round: Int = 2) -> Private<Response> {
   answer = Answer { feature_id, rating: 2, points: 20 }
-  Private(owner, Response { answers: [answer], saved_at: Moment.epoch() })
+  Private(owner, Response { answers: [answer], saved_at: Moment.epoch(), round })
+}
+
+fn closed(round: Int, response_count: Int = 1) -> ClosedRound {
+  results = Results { round, response_count, entries: [], retired: [] }
+  ClosedRound { closed_at: Moment.epoch(), results }
 }
 
 const manager = Role.manager.rank()
 
 // Returns whether the rules let `user_id` make this edit. Ann has rated the showers, nobody has
-// rated the parking, and the pool is retired.
+// rated the parking, and the pool is retired. Round 2 is open.
 fn is_allowed(user_id: Str, role: Int = 0, make_edit: fn(edit State)) -> Bool {
   var before = State {}
   before.features.insert("showers", Feature { name: "Showers" })
   before.features.insert("parking", Feature { name: "Parking" })
   before.features.insert("pool", Feature { name: "Pool", is_retired: true })
   before.responses.insert("ann", all_on("showers", "ann"))
+  before.closed_rounds.insert(1, closed(1))
   var after = copy before, tx = saved_state.fake_tx(user_id, Moment.epoch(), role)
   make_edit(edit after)
   saved_state.run_rules(before, after, edit tx)
@@ -74,13 +80,38 @@ test "every answer of a new response has to be about a current feature, even one
   other = each("parking", "pool", "no-such-feature")
   var answers: List<Answer> = [Answer { feature_id: "showers", rating: 2, points: 20 }]
   answers.insert(each(0, 1), Answer { feature_id: other, rating: 5, points: 0 })
-  response = Private("bo", Response { answers, saved_at: Moment.epoch() })
+  response = Private("bo", Response { answers, saved_at: Moment.epoch(), round: 2 })
   expect is_allowed("bo", current => current.responses.put("bo", response)) == (other == "parking")
 }
 
 test "a feature that nobody has rated can be deleted" {
   id = each("parking", "pool")
   expect is_allowed("meg", manager, current => current.features.remove(id))
+}
+
+test "a closed round never changes" {
+  expect not is_allowed("meg", manager, current => current.closed_rounds.remove(1))
+  recounted = closed(1, response_count: 2)
+  expect not is_allowed("meg", manager, current => current.closed_rounds.put(1, recounted))
+}
+
+test "only a manager closes a round, and only the open one" {
+  (role, round) = (each(0, manager), each(0, 2, 3))
+  expect is_allowed("meg", role, current => current.closed_rounds.put(round, closed(round)))
+    == (role == manager and round == 2)
+}
+
+test "starting a round changes no response, even the manager's own" {
+  expect not is_allowed("ann", manager, current => {
+    current.closed_rounds.put(2, closed(2))
+    current.responses.remove("ann")
+  })
+}
+
+test "a new response is in the open round" {
+  round = each(1, 2, 3)
+  response = all_on("parking", "ann", round)
+  expect is_allowed("ann", current => current.responses.put("ann", response)) == (round == 2)
 }
 
 // Returns the id of a new account.

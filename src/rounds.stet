@@ -1,0 +1,47 @@
+// A manager asks afresh by starting a new round. The closed ones keep their results.
+import calls { Seen }
+import server/backend { Staff, Tx, User }
+import ./results { Results }
+import ./state { ClosedRound, State }
+
+pub data Summary { key round: Int, closed_at: Moment, response_count: Int }
+
+// The newest closed round comes first.
+pub data Rounds { open: Int, closed: List<Summary> }
+
+export query list(_: User, db: State) -> Rounds {
+  closed = db.closed_rounds.all().reversed().map(row => Summary {
+    round: row.key(),
+    closed_at: row.value().closed_at,
+    response_count: row.value().results.response_count,
+  })
+
+  Rounds { open: db.open_round(), closed }
+}
+
+pub data PastResults { closed_at: Moment, results: Results }
+
+export query one(_: User, db: State, round: Int) -> PastResults {
+  ClosedRound { closed_at, results } = closed_round(db, round)
+  PastResults { closed_at, results }
+}
+
+fn closed_round(db: State, round: Int) -> ClosedRound {
+  db.closed_rounds.get(round) else fail calls.not_found("There's no closed round with that number.")
+}
+
+// `closing` is the round that the manager means to close.
+export mutation start_next(_: Staff, edit db: State, edit tx: Tx, closing: Seen<Int>) {
+  round = db.open_round()
+  closing.check_unchanged(
+    round,
+    message: "Round {closing.value} has already closed, so Round {round} stays open.",
+  )
+
+  results = results.work_out(db)
+  if results.response_count == 0 {
+    fail calls.invalid("Round {round} has no responses yet, so it stays open.")
+  }
+
+  db.closed_rounds.insert(round, ClosedRound { closed_at: tx.now, results })
+}

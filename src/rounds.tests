@@ -1,0 +1,89 @@
+import server/scenarios { TestClient, anonymous, kill, start, stored_rows, wait }
+import ./account { joined, signed_in }
+import ./features { add_feature }
+import ./main { play }
+import ./responses { respond }
+
+with scenarios
+
+pub fn starting(manager: TestClient) -> calls.ExportCall<()> {
+  Server.rounds.start_next(Seen.of(manager.send(Server.rounds.list()).open))
+}
+
+pub fn start_round(manager: TestClient) { manager.send(starting(manager)) }
+
+// Meg is the manager.
+pub data Members { meg: TestClient, ann: TestClient, bo: TestClient, cy: TestClient }
+
+// Three members respond in Round 1. Worked out by hand:
+//
+//              score                    per response
+//     Showers  12×4 + 10×3 + 5×3 = 93   31.0
+//     Parking  8×2 + 5×1 + 15×2  = 51   17.0
+//     Music    5×4               = 20    6.7
+pub fn first_round() -> Members {
+  (meg, ann, bo, cy) = (signed_in("meg"), joined("ann"), joined("bo"), joined("cy"))
+  for name in ["Showers", "Parking", "Music", "Sauna"] { _ = add_feature(meg, name) }
+  respond(ann, [("Showers", 1, 12), ("Parking", 3, 8)])
+  respond(bo, [("Showers", 2, 10), ("Parking", 4, 5), ("Music", 1, 5)])
+  respond(cy, [("Showers", 2, 5), ("Parking", 3, 15)])
+  Members { meg, ann, bo, cy }
+}
+
+// The response count, and then the scores on the repair list.
+pub fn totals(results: Results) -> (Int, List<Int>) {
+  (results.response_count, results.entries.map(it => it.tally.score))
+}
+
+test "a new round starts empty, keeps the old one's results, and changes no response" {
+  play(() => {
+    Members { meg, ann, .. } = first_round()
+    (before, responses) = (ann.send(Server.results.all()), stored_rows("responses"))
+    start_round(meg)
+    if each(false, true) {
+      kill()
+      start([])
+    }
+
+    expect totals(before) == (3, [93, 51, 20, 0])
+    expect responses.size == 3 and stored_rows("responses") == responses
+    expect totals(ann.send(Server.results.all())) == (0, [0, 0, 0, 0])
+    respond(ann, [("Showers", 5, 12), ("Parking", 3, 8)])
+    expect totals(ann.send(Server.results.all())) == (1, [16, 0, 0, 0])
+    expect ann.send(Server.rounds.one(1)).results == before
+  })
+}
+
+test "only a manager starts a round, and only by closing an open one that has a response" {
+  play(() => {
+    Members { meg, ann, .. } = first_round()
+    late = starting(meg)
+    expect start_round(ann) fails e and e.kind is :forbidden
+    start_round(meg)
+    expect start_round(meg) fails e
+      and e.message == "Round 2 has no responses yet, so it stays open."
+    respond(ann, [("Music", 1, 20)])
+    expect meg.send(late) fails e
+      and e.message == "Round 1 has already closed, so Round 2 stays open."
+    expect ann.send(Server.rounds.list()).open == 2
+  })
+}
+
+test "members can list and open the closed rounds, newest first, and visitors can't" {
+  play(() => {
+    Members { meg, ann, .. } = first_round()
+    start_round(meg)
+    respond(ann, [("Music", 1, 20)])
+    wait(24h)
+    start_round(meg)
+    closed = ann.send(Server.rounds.list()).closed
+    expect closed.map(it => (it.round, it.response_count)) == [(2, 1), (1, 3)]
+    expect 24h <= closed[0].closed_at - closed[1].closed_at < 25h
+    for round in [-1, 0, 3] {
+      expect ann.send(Server.rounds.one(round)) fails e and e.kind is :not_found
+    }
+
+    expect anonymous().send(Server.rounds.list()) fails e and e.kind is :signed_out
+    expect anonymous().send(Server.rounds.one(1)) fails e and e.kind is :signed_out
+  })
+}
