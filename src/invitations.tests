@@ -4,7 +4,7 @@ import tasks
 import test_tabs { css }
 import server/scenarios { TestClient, anonymous, checkpoint, kill, start, wait }
 import ./account { mailed_code, signed_in }
-import ./main { play, play_on }
+import ./main { play, play_in }
 import ./people { id_of, invited }
 import ./reset
 import ./roles { Role }
@@ -163,24 +163,9 @@ test "through a crash, a manager and their invitation's role go together or not 
 
 // ## Clubs that were saved before sponsors were recorded
 
-// That release wrote these in a scene. Meg and Bo have responded, and Meg has invited Xi as a
-// manager. In the second club, she has then disabled Bo.
-const old_clubs = embed "old_clubs/"
+// Meg and Bo have responded, and Meg has invited Xi as a manager. In the club `bo_disabled`, she
+// has then disabled Bo.
 const xis_old_code = "0f750471bd6e12419dd7e57dbf657can"
-
-type OldClub = both_active | bo_disabled
-
-fn play_in(club: OldClub, scene: fn()) {
-  files = old_clubs.filter_map(((path, bytes)) => {
-    some((Text("data{try path.strip_prefix(club.name)}"), bytes))
-  })
-
-  play_on(files.map(((path, bytes)) => (path[..], bytes[..])), () => {
-    // Each scene sends the same idempotency keys, and the store remembers those for a day.
-    wait(48h)
-    scene()
-  })
-}
 
 test "an old club opens with its results" {
   play_in(each(:both_active, :bo_disabled), () => {

@@ -21,11 +21,7 @@ import ./routes
 import ./state { database }
 
 // Only these can look inside a saved response. This doesn't cover a copy of one.
-claim never uses private_rows.read_as except [
-  access.own_response,
-  access.totals,
-  state.State.rules,
-]
+claim never uses private_rows.read_as except [access.own_response, access.totals, state.State.rules]
 
 // Only these can add up the responses, and each needs a signed-in caller.
 claim never uses access.totals except [results.all, results.one, rounds.start_next]

@@ -11,7 +11,7 @@ import ./responses { Mark, fill_in, open_gym, respond, saved_marks, saving }
 import ./results { surveyed_gym }
 
 // Starts the server, on a disk that has `files`, and runs a scene.
-pub fn play_on(files: [(Str, [u8])], scene: fn()) {
+fn play_on(files: [(Str, [u8])], scene: fn()) {
   settings: [Str] = [
     "ADMIN_EMAIL=meg@example.com",
     "ADMIN_PASSWORD=a-password",
@@ -24,6 +24,23 @@ pub fn play_on(files: [(Str, [u8])], scene: fn()) {
 }
 
 pub fn play(scene: fn()) { play_on([], scene) }
+
+// Earlier releases saved these, in scenes.
+const old_clubs = embed "old_clubs/"
+
+pub type OldClub = both_active | bo_disabled | before_rounds
+
+pub fn play_in(club: OldClub, scene: fn()) {
+  files = old_clubs.filter_map(((path, bytes)) => {
+    some((Text("data{try path.strip_prefix(club.name)}"), bytes))
+  })
+
+  play_on(files.map(((path, bytes)) => (path[..], bytes[..])), () => {
+    // Each scene sends the same idempotency keys, and the store remembers those for a day.
+    wait(48h)
+    scene()
+  })
+}
 
 test "a response counts once, whatever the network does" with scenarios, test_tabs {
   play(() => {

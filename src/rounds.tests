@@ -1,8 +1,8 @@
 import server/scenarios { TestClient, anonymous, kill, start, stored_rows, wait }
 import ./account { joined, signed_in }
 import ./features { add_feature }
-import ./main { play }
-import ./responses { respond }
+import ./main { play, play_in }
+import ./responses { respond, saved_marks }
 
 with scenarios
 
@@ -51,6 +51,19 @@ test "a new round starts empty, keeps the old one's results, and changes no resp
     respond(ann, [("Showers", 5, 12), ("Parking", 3, 8)])
     expect totals(ann.send(Server.results.all())) == (1, [16, 0, 0, 0])
     expect ann.send(Server.rounds.one(1)).results == before
+  })
+}
+
+// The release before rounds saved this club, by the steps in `first_round`.
+test "responses from before there were rounds belong to Round 1" {
+  play_in(:before_rounds, () => {
+    (meg, ann) = (signed_in("meg"), signed_in("ann"))
+    before = ann.send(Server.results.all())
+    expect before.round == 1 and totals(before) == (3, [93, 51, 20, 0])
+    start_round(meg)
+    expect totals(ann.send(Server.results.all())) == (0, [0, 0, 0, 0])
+    expect ann.send(Server.rounds.one(1)).results == before
+    expect saved_marks(ann) == [("Showers", 1, 12), ("Parking", 3, 8)]
   })
 }
 

@@ -47,7 +47,9 @@ pub fn Sheet.to_response(self, now: Moment, round: Int) -> Response {
   claim succeeds == @counts()
   claim never panics  // So a sheet that doesn't count gets a reason, and not a crash.
   claim if succeeds { result.answers == @answers() }
-  claim if succeeds { @says(result.answers) and result.saved_at == now and result.round == round }
+  claim if succeeds {
+    @says(result.answers) and result.saved_at == now and result.round == round
+  }
 
   if @lines.first_where(line => line.rating is none and line.points > 0) is some(unrated) {
     fail calls.invalid(

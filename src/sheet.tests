@@ -20,7 +20,8 @@ test "an empty sheet doesn't count" {
 
 test "points on an unrated feature are refused, and not just dropped" {
   sheet = sheet_of([(some(3), each(19, 20)), (none, 1)])
-  expect sheet.to_response(Moment.epoch(), round: 1) fails e and e.message.contains("Court 1 without rating")
+  expect sheet.to_response(Moment.epoch(), round: 1) fails e
+    and e.message.contains("Court 1 without rating")
 }
 
 test "a rating with no points is kept, and an unused feature is left out" {
@@ -41,5 +42,6 @@ test "a repeat is found wherever it is, and whatever it says" {
   var sheet = sheet_of([(some(1), 20), (some(3), 0), (none, 0), (some(5), 0)])
   (first, second) = each((0, 1), (0, 3), (1, 3))
   sheet.lines[second].feature_id = "{first}"
-  expect sheet.to_response(Moment.epoch(), round: 1) fails e and e.message == "Rate each feature only once."
+  expect sheet.to_response(Moment.epoch(), round: 1) fails e
+    and e.message == "Rate each feature only once."
 }
