@@ -31,6 +31,11 @@ pub fn saving(member: TestClient, marks: [Mark]) -> ExportCall<Sheet> {
 
 pub fn respond(member: TestClient, marks: [Mark]) { _ = member.send(saving(member, marks)) }
 
+pub fn withdraw_response(member: TestClient) {
+  saved_at = member.send(Server.responses.mine()).saved_at else panic("they haven't responded")
+  member.send(Server.responses.withdraw(Seen.of(saved_at)))
+}
+
 pub fn saved_marks(member: TestClient) -> List<Mark> {
   saved = member.send(Server.responses.mine())
   (saved.sheet.lines + saved.retired).filter_map(

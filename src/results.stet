@@ -16,6 +16,12 @@ pub data Retired { feature: Feature, tally: Tally }
 
 pub data Results { round: Int, response_count: Int, entries: List<Entry>, retired: List<Retired> }
 
+// The features that have ratings, retired or not.
+pub fn Results.rated_ids(self) -> List<Text> {
+  tallies = @entries.map(it => it.tally) + @retired.map(it => it.tally)
+  tallies.filter(it => it.raters > 0).map(it => it.feature_id)
+}
+
 // Whether this is a saved feature, beside its own figures from the open round's responses.
 spec fn belong_together(feature: Feature, tally: Tally, db: State) -> Bool {
   feature.is_as_saved(db) and tally.feature_id == feature.id and tally.adds_up(db.open_responses())

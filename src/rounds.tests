@@ -1,8 +1,8 @@
 import server/scenarios { TestClient, anonymous, kill, start, stored_rows, wait }
 import ./account { joined, signed_in }
-import ./features { add_feature }
+import ./features { add_feature, remove, rename, retire }
 import ./main { play, play_in }
-import ./responses { respond, saved_marks }
+import ./responses { respond, saved_marks, withdraw_response }
 
 with scenarios
 
@@ -98,5 +98,22 @@ test "members can list and open the closed rounds, newest first, and visitors ca
 
     expect anonymous().send(Server.rounds.list()) fails e and e.kind is :signed_out
     expect anonymous().send(Server.rounds.one(1)) fails e and e.kind is :signed_out
+  })
+}
+
+test "a feature that has ratings in a closed round can be retired, but not renamed or deleted" {
+  is_retired_at_closing = each(false, true)
+  play(() => {
+    Members { meg, bo, .. } = first_round()
+    if each(false, true) { respond(bo, [("Showers", 2, 20), ("Music", 5, 0)]) }
+    if is_retired_at_closing { retire(meg, "Music") }
+    start_round(meg)
+    withdraw_response(bo)  // No saved response rates the music now.
+    expect rename(meg, "Music", "Towels") fails e and e.message.contains("can't be renamed")
+    expect remove(meg, "Music") fails e and e.message.contains("can't be deleted")
+    expect meg.send(Server.features.manage()).map(it => it.is_rated) == [true, true, true, false]
+    retire(meg, "Music")
+    rename(meg, "Sauna", "Steam room")
+    remove(meg, "Steam room")
   })
 }

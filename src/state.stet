@@ -72,6 +72,19 @@ pub ResponseIndexes is store.Indexes<Text, Private<Response>> {
 // that they depend on nothing that can change.
 pub data ClosedRound { closed_at: Moment, results: Results }
 
+// `rated` has the ids of the features that have ratings in a round.
+pub data RoundIndexes { rated: store.Index<Text> }
+
+pub RoundIndexes is store.Indexes<Int, ClosedRound> {
+  fn add_keys(edit self, _round: Int, closed: ClosedRound) {
+    claim every id: Text {
+      @rated.has(id) == ((old @rated).has(id) or closed.results.rated_ids().has(id))
+    }
+
+    for id in closed.results.rated_ids() { @rated.add(id) }
+  }
+}
+
 // Who last gave an invitation its role of manager. One that was saved before this was recorded
 // counts as given by every manager.
 pub type Sponsor = manager(id: Text) | every_manager
@@ -99,7 +112,7 @@ pub type State {
     store.Table(),
 
   // By number, from 1.
-  pub closed_rounds: store.Table<Int, ClosedRound> = store.Table(),
+  pub closed_rounds: store.Table<Int, ClosedRound, store.InMemory, RoundIndexes> = store.Table(),
 }
 
 pub State is store.Tables
@@ -119,11 +132,18 @@ pub spec fn State.open_responses(self) -> [Response] {
 }
 
 pub fn State.is_rated(self, feature_id: Str) -> Bool {
-  claim result == any member_id: Text {
+  spec in_a_response = any member_id: Text {
     @responses.row(member_id) is some(stored) and rates(stored, feature_id)
   }
 
+  spec in_a_closed_round = any round: Int {
+    @closed_rounds.row(round) is some(closed) and closed.results.rated_ids().has(feature_id)
+  }
+
+  claim result == (in_a_response or in_a_closed_round)
+
   @responses.count_by(it => it.rated, feature_id) > 0
+    or @closed_rounds.count_by(it => it.rated, feature_id) > 0
 }
 
 pub fn State.is_asked_about(self, feature_id: Str) -> Bool {
