@@ -194,7 +194,7 @@ test "a rated feature's description can be edited, which changes nothing else" {
   })
 }
 
-fn post_stage(manager: TestClient, name: Str, stage: Stage) {
+pub fn post_stage(manager: TestClient, name: Str, stage: Stage) {
   feature = feature_named(manager, name)
   _ = manager.send(Server.features.post_news(feature.id, Edit.of(feature.news, News { stage })))
 }

@@ -159,12 +159,16 @@ export query one(_: User, db: State, id: Text) -> Detail {
   results = work_out(db)
   proof is_found(db, id, results.entries.map(it => it.feature.id), false)
   proof is_found(db, id, results.retired.map(it => it.feature.id), true)
-  if results.entries.first_where(it => it.feature.id == id) is some(entry) {
+  results.detail(id)
+}
+
+pub fn Results.detail(self, id: Str) -> Detail {
+  if @entries.first_where(it => it.feature.id == id) is some(entry) {
     Entry { feature, tally, place, verdict } = entry
     return Detail { feature, tally, place, verdict }
   }
 
-  retired = results.retired.first_where(it => it.feature.id == id)
+  retired = @retired.first_where(it => it.feature.id == id)
     else fail calls.not_found("That feature isn't on the list.")
   Detail { feature: retired.feature, tally: retired.tally }
 }

@@ -1,7 +1,7 @@
 // A manager asks afresh by starting a new round. The closed ones keep their results.
-import calls { Seen }
+import calls
 import server/backend { Staff, Tx, User }
-import ./results { Results }
+import ./results { Detail, Results }
 import ./state { ClosedRound, State }
 
 pub data Summary { key round: Int, closed_at: Moment, response_count: Int }
@@ -26,17 +26,23 @@ export query one(_: User, db: State, round: Int) -> PastResults {
   PastResults { closed_at, results }
 }
 
+pub data PastDetail { closed_at: Moment, detail: Detail }
+
+export query feature(_: User, db: State, round: Int, id: Text) -> PastDetail {
+  ClosedRound { closed_at, results } = closed_round(db, round)
+  PastDetail { closed_at, detail: results.detail(id) }
+}
+
 fn closed_round(db: State, round: Int) -> ClosedRound {
   db.closed_rounds.get(round) else fail calls.not_found("There's no closed round with that number.")
 }
 
 // `closing` is the round that the manager means to close.
-export mutation start_next(_: Staff, edit db: State, edit tx: Tx, closing: Seen<Int>) {
+export mutation start_next(_: Staff, edit db: State, edit tx: Tx, closing: Int) {
   round = db.open_round()
-  closing.check_unchanged(
-    round,
-    message: "Round {closing.value} has already closed, so Round {round} stays open.",
-  )
+  if closing != round {
+    fail calls.invalid("Round {closing} has already closed, so Round {round} stays open.")
+  }
 
   results = results.work_out(db)
   if results.response_count == 0 {

@@ -1,13 +1,15 @@
+import test_tabs { BrowserTab, css }
 import server/scenarios { TestClient, anonymous, kill, start, stored_rows, wait }
 import ./account { joined, signed_in }
-import ./features { add_feature, remove, rename, retire }
+import ./features { add_feature, feature_named, post_stage, remove, rename, retire }
 import ./main { play, play_in }
+import ./people { invited }
 import ./responses { respond, saved_marks, withdraw_response }
 
 with scenarios
 
 pub fn starting(manager: TestClient) -> calls.ExportCall<()> {
-  Server.rounds.start_next(Seen.of(manager.send(Server.rounds.list()).open))
+  Server.rounds.start_next(manager.send(Server.rounds.list()).open)
 }
 
 pub fn start_round(manager: TestClient) { manager.send(starting(manager)) }
@@ -98,6 +100,9 @@ test "members can list and open the closed rounds, newest first, and visitors ca
 
     expect anonymous().send(Server.rounds.list()) fails e and e.kind is :signed_out
     expect anonymous().send(Server.rounds.one(1)) fails e and e.kind is :signed_out
+    music = Server.rounds.feature(1, feature_named(meg, "Music").id)
+    expect ann.send(music).detail.tally.score == 20
+    expect anonymous().send(music) fails e and e.kind is :signed_out
   })
 }
 
@@ -115,5 +120,107 @@ test "a feature that has ratings in a closed round can be retired, but not renam
     retire(meg, "Music")
     rename(meg, "Sauna", "Steam room")
     remove(meg, "Steam room")
+  })
+}
+
+// ## Through the page
+
+test "a manager starts a round after confirming, and a member finds the closed one" with test_tabs {
+  play(() => {
+    Members { meg, ann, .. } = first_round()
+    office = meg.open_tab("/")
+    for step in ["Rounds", "Start a new round"] { office.click(step) }
+    expect office.has_text(css("dialog"), "This can't be undone.")
+    office.click("Cancel")
+    expect office.is_visible("No round has closed yet.")
+    for step in ["Start a new round", "Start Round 2", "Start a new round", "Start Round 3"] {
+      office.click(step)
+    }
+
+    expect office.is_visible("Round 2 has no responses yet, so it stays open.")
+
+    tab = ann.open_tab("/rounds")
+    expect not tab.is_visible("Start a new round")
+    expect tab.texts(css(".rounds a, .rounds small, .rounds span"))
+      == ["Round 1", "Closed on Mar 1, 2027", "3 responses"]
+    tab.click("Round 1")
+    expect tab.has_text(css(".closed"), "Round 1 closed on Mar 1, 2027")
+    expect tab.is_visible("3 responses") and tab.count(css(".dot")) == 3
+    expect tab.texts(css(".repairs .name")) == ["Showers", "Parking", "Music", "Sauna"]
+    expect tab.texts(css(".repairs .score")) == ["93", "51", "20", "0"]
+    expect tab.texts(css(".highlights .name")) == ["Showers", "Music"]
+    expect anonymous().open_tab(tab.address()).texts(css("h1"))[0] == "What should we fix first?"
+
+    tab.click(css(".repairs a", text: "Showers"))
+    expect tab.has_text(css(".closed"), "Round 1 closed")
+    expect tab.texts(css(".stats dd")) == ["1", "93", "27", "1.7"]
+    expect tab.texts(css("tbody td"))[..10].join("|") == "1 Awful|1|12|4|48|2 Poor|2|15|3|45"
+  })
+}
+
+test "of two managers who are asked to confirm, the second is refused" with test_tabs {
+  play(() => {
+    Members { meg, ann, .. } = first_round()
+    (first, second) = (meg.open_tab("/rounds"), invited("di", :manager).0.open_tab("/rounds"))
+    for office in [first, second] { office.click("Start a new round") }
+    first.click("Start Round 2")
+    respond(ann, [("Music", 1, 20)])
+    wait(10s)
+    second.click("Start Round 2")
+    expect second.is_visible("Round 1 has already closed, so Round 2 stays open.")
+    expect meg.send(Server.rounds.list()).open == 2
+  })
+}
+
+// What Round 1's page shows, and then each of its features' pages.
+fn first_round_screens(tab: BrowserTab) -> List<Text> {
+  tab.visit("/rounds/1")
+  var screens = tab.texts(css("main"))
+  for name in tab.texts(css(".repairs a")) {
+    tab.click(css(".repairs a", text: name))
+    screens += tab.texts(css("main"))
+    expect not tab.is_visible("Post news")
+    tab.click("Round 1")
+  }
+
+  screens
+}
+
+test "a closed round reads the same, whatever becomes of its responses and features"
+    with test_tabs {
+  play(() => {
+    Members { meg, ann, bo, cy } = first_round()
+    start_round(meg)
+    office = meg.open_tab("/")
+    before = first_round_screens(office)
+
+    respond(ann, [("Showers", 5, 12), ("Parking", 3, 8)])
+    respond(bo, saved_marks(bo))
+    for member in [bo, cy] { withdraw_response(member) }
+    rename(meg, "Sauna", "Steam room")
+    remove(meg, "Steam room")
+    retire(meg, "Parking")
+    post_stage(meg, "Showers", :fixed)
+    pool = add_feature(meg, "Pool")
+    expect before.size == 5 and first_round_screens(office) == before
+    office.visit("/rounds/1/{pool}")
+    expect office.is_visible("That feature isn't on the list.")
+
+    start_round(meg)
+    office.visit("/rounds/2")
+    expect office.is_visible("1 response") and office.texts(css(".repairs .stage")) == ["Fixed"]
+    expect office.texts(css(".retired .name")) == ["Parking"] and office.is_visible("Score 16")
+    office.click("Parking")
+    expect office.texts(css(".stats dd")) == ["–", "16", "8", "3.0"]
+  })
+}
+
+test "a round that closed with every feature retired still shows their scores" with test_tabs {
+  play(() => {
+    meg = first_round().meg
+    for name in ["Showers", "Parking", "Music", "Sauna"] { retire(meg, name) }
+    start_round(meg)
+    tab = meg.open_tab("/rounds/1")
+    expect tab.is_visible("Every feature had been retired by then.") and tab.is_visible("Score 93")
   })
 }

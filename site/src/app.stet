@@ -4,12 +4,14 @@ import calls { CallError }
 import site
 import ./layout { Layout }
 import ./account_screen
+import ./closed_screens
 import ./feature_screen
 import ./features_screen
 import ./people_screen
 import ./reset_screens
 import ./response_screen
 import ./results_screen
+import ./rounds_screen
 import ./settings_screen
 import ./welcome { Welcome }
 

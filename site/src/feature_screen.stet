@@ -5,7 +5,8 @@ import extra/data_table
 import ../../share/scale { rating_word, top_mark }
 import ../../src/account
 import ../../src/responses
-import ../../src/results
+import ../../src/results { Detail }
+import ../../src/sheet { Line }
 import ../../src/tally { Band }
 import ./figures { Bar, VerdictBadge, average_text }
 import ./layout { Shell }
@@ -15,35 +16,47 @@ view FeatureScreen(id: Text) at "/results/{id}" in Shell {
   live found = await Server.results.one(id)
   live mine = await Server.responses.mine()
   live me = await Server.account.me()
-  live wording = @found.feature.wording
   live own_line = (@mine.sheet.lines + @mine.retired).first_where(line => line.feature_id == id)
 
-  <title>{@wording.name}</title>
+  <title>{@found.feature.wording.name}</title>
+  <FeatureFigures detail={@found} own_line={@own_line} may_post_news={@me.is_manager}/>
+}
+
+pub view FeatureFigures(
+  detail: Detail,
+  closed_round: Int? = none,
+  own_line: Line? = none,
+  may_post_news: Bool = false,
+) {
   <header>
     <hgroup>
-      <h1>{@wording.name}</h1>
+      <h1>{detail.feature.wording.name}</h1>
       <p class="row">
-        if @found.verdict is some(verdict) {
+        if detail.verdict is some(verdict) {
           <VerdictBadge verdict={verdict}/>
         } else {
           <span class="badge">"Retired"</span>
         }
-        {@wording.description}
+        {detail.feature.wording.description}
       </p>
     </hgroup>
-    <a class="button" href="/"><Icon name={icons.arrow_left}/>"Repair list"</a>
+    if closed_round is some(round) {
+      <a class="button" href="/rounds/{round}"><Icon name={icons.arrow_left}/>"Round {round}"</a>
+    } else {
+      <a class="button" href="/"><Icon name={icons.arrow_left}/>"Repair list"</a>
+    }
   </header>
   <dl class="stats">
     <div>
       <dt>"Place"</dt>
       <dd>
-        if @found.place is some(place) { "{place}" } else { "–" }
+        if detail.place is some(place) { "{place}" } else { "–" }
       </dd>
     </div>
-    <div><dt>"Score"</dt><dd>{@found.tally.score.with_commas()}</dd></div>
-    <div><dt>"Points given"</dt><dd>{@found.tally.points.with_commas()}</dd></div>
+    <div><dt>"Score"</dt><dd>{detail.tally.score.with_commas()}</dd></div>
+    <div><dt>"Points given"</dt><dd>{detail.tally.points.with_commas()}</dd></div>
     <div>
-      <dt>"Average rating"</dt><dd>{average_text(@found.tally) else "–"}</dd>
+      <dt>"Average rating"</dt><dd>{average_text(detail.tally) else "–"}</dd>
     </div>
   </dl>
   <div class="columns">
@@ -52,15 +65,15 @@ view FeatureScreen(id: Text) at "/results/{id}" in Shell {
         <h2>"How the score adds up"</h2>
         <p>"The points behind each rating, times how far it falls short of {top_mark}."</p>
       </hgroup>
-      <Breakdown bands={@found.tally.bands}/>
-      if @own_line is some(own) and own.rating is some(rating) {
+      <Breakdown bands={detail.tally.bands}/>
+      if own_line is some(own) and own.rating is some(rating) {
         shortfall = top_mark - rating
         <p class="muted">
           "You rated it {rating}, which is {shortfall} short, and gave it {own.points.with_noun("point", "points")}. That adds {own.points * shortfall}."
         </p>
       }
     </section>
-    <RepairNews feature={@found.feature} is_manager={@me.is_manager}/>
+    <RepairNews feature={detail.feature} is_manager={may_post_news}/>
   </div>
 }
 

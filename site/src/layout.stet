@@ -48,6 +48,7 @@ pub view Shell(children: view()) in Layout {
       <nav>
         <a href="/" aria-current={current("results")}><Icon name={icons.list_ordered}/>"Results"</a>
         <a href="/respond" aria-current={current("respond")}><Icon name={icons.coins}/>"Respond"</a>
+        <a href="/rounds" aria-current={current("rounds")}><Icon name={icons.history}/>"Rounds"</a>
         if @me.is_manager {
           <a href="/features" aria-current={current("features")}>
             <Icon name={icons.dumbbell}/>"Features"

@@ -3,7 +3,7 @@ import icons { Icon }
 import ../../share/scale { budget, top_mark }
 import ../../src/account
 import ../../src/responses
-import ../../src/results { Entry, Retired }
+import ../../src/results { Entry, Results, Retired }
 import ./chart { Chart }
 import ./figures { Bar, VerdictBadge, summary }
 import ./highlights { Highlights }
@@ -44,16 +44,25 @@ view ResultsScreen() at "/" in Shell {
     </div>
   } else {
     <RateAgainNotice listed={@found.entries.map(entry => entry.feature)} mine={@mine}/>
-    <Highlights entries={@found.entries}/>
-    <div class="columns results">
-      <RepairList entries={@found.entries}/>
-      <Chart entries={@found.entries}/>
-    </div>
+    <Standings results={@found}/>
   }
-  if not @found.retired.is_empty() { <RetiredList retired={@found.retired}/> }
+  <RetiredList retired={@found.retired}/>
 }
 
-view RepairList(entries: List<Entry>) {
+// Here and below, `closed_round` is none for the live results.
+fn feature_address(id: Str, closed_round: Int?) -> Href {
+  if closed_round is some(round) { "/rounds/{round}/{id}" } else { "/results/{id}" }
+}
+
+pub view Standings(results: Results, closed_round: Int? = none) {
+  <Highlights entries={results.entries}/>
+  <div class="columns results">
+    <RepairList entries={results.entries} closed_round={closed_round}/>
+    <Chart entries={results.entries}/>
+  </div>
+}
+
+view RepairList(entries: List<Entry>, closed_round: Int?) {
   live top_score = entries.first()?.tally.score else 0
 
   <section>
@@ -68,7 +77,9 @@ view RepairList(entries: List<Entry>) {
         <li class="verdict-{entry.verdict.name}">
           <span class="place">"{entry.place}"</span>
           <div class="row title">
-            <a class="name" href="/results/{entry.feature.id}">{entry.feature.wording.name}</a>
+            <a class="name" href={feature_address(entry.feature.id, closed_round)}>
+              {entry.feature.wording.name}
+            </a>
             <VerdictBadge verdict={entry.verdict}/>
             if entry.feature.news.stage is not :no_plans {
               <StageStatus stage={entry.feature.news.stage}/>
@@ -83,17 +94,26 @@ view RepairList(entries: List<Entry>) {
   </section>
 }
 
-view RetiredList(retired: List<Retired>) {
+pub view RetiredList(retired: List<Retired>, closed_round: Int? = none) {
+  if retired.is_empty() { return }
   <section>
     <hgroup>
       <h2>"Retired features"</h2>
-      <p>"These are no longer asked about. What a member said stays until they respond again."</p>
+      if closed_round is none {
+        <p>
+          "These are no longer asked about. What a member said in this round stays until they respond again."
+        </p>
+      } else {
+        <p>"These were no longer asked about when the round closed."</p>
+      }
     </hgroup>
     <ul class="list retired">
       for it in retired key it.feature.id {
         <li>
           <div>
-            <a class="name" href="/results/{it.feature.id}">{it.feature.wording.name}</a>
+            <a class="name" href={feature_address(it.feature.id, closed_round)}>
+              {it.feature.wording.name}
+            </a>
             <small>{summary(it.tally)}</small>
           </div>
           <span>"Score {it.tally.score.with_commas()}"</span>
