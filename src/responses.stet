@@ -7,9 +7,15 @@ import ./response { Response }
 import ./sheet { Line, Sheet }
 import ./state { Feature, State, opened }
 
-// `saved_at` is none until they've responded. `retired` is what their saved response says of
-// features that are no longer on the sheet.
-pub data MyResponse { sheet: Sheet, saved_at: Moment?, retired: List<Line> }
+// `saved_at` and `saved_round` are none until they've responded. `retired` is what their saved
+// response says of features that are no longer on the sheet.
+pub data MyResponse {
+  sheet: Sheet,
+  saved_at: Moment?,
+  saved_round: Int?,
+  open_round: Int,
+  retired: List<Line>,
+}
 
 fn line_for(feature_id: Str, feature: Feature, response: Response?) -> Line {
   answer = response?.answer_for(feature_id)
@@ -46,6 +52,9 @@ export query mine(user: User, db: State) -> MyResponse {
   // Without this they couldn't withdraw it.
   claim succeeds and result.saved_at == own?.saved_at
 
+  // The page tells them by these whether it counts.
+  claim succeeds and result.saved_round == own?.round and result.open_round == db.open_round()
+
   saved = access.own_response(db, user)
   var lines = List<Line>(), retired = List<Line>()
   for (id, feature) in access.features(db) {
@@ -57,7 +66,13 @@ export query mine(user: User, db: State) -> MyResponse {
     }
   }
 
-  MyResponse { sheet: Sheet { lines }, saved_at: saved?.saved_at, retired }
+  MyResponse {
+    sheet: Sheet { lines },
+    saved_at: saved?.saved_at,
+    saved_round: saved?.round,
+    open_round: db.open_round(),
+    retired,
+  }
 }
 
 // An Edit keeps a save that arrives late from undoing a newer one from another device.

@@ -16,7 +16,13 @@ view FeatureScreen(id: Text) at "/results/{id}" in Shell {
   live found = await Server.results.one(id)
   live mine = await Server.responses.mine()
   live me = await Server.account.me()
-  live own_line = (@mine.sheet.lines + @mine.retired).first_where(line => line.feature_id == id)
+
+  // A response from an earlier round adds nothing to these figures.
+  live own_line = if @mine.saved_round == @mine.open_round {
+    (@mine.sheet.lines + @mine.retired).first_where(line => line.feature_id == id)
+  } else {
+    none
+  }
 
   <title>{@found.feature.wording.name}</title>
   <FeatureFigures detail={@found} own_line={@own_line} may_post_news={@me.is_manager}/>

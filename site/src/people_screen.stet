@@ -35,7 +35,9 @@ view PeopleScreen() at "/people" in Shell {
   <header>
     <hgroup>
       <h1>"People"</h1>
-      <p>"Disabling an account stops that person signing in. Their response still counts."</p>
+      <p>
+        "Disabling an account stops that person signing in. Their response still counts in its round."
+      </p>
     </hgroup>
     <button class="primary" on.click={@is_inviting = true}>"Invite someone"</button>
   </header>

@@ -12,10 +12,19 @@ import ../../src/responses { MyResponse }
 import ./layout { Shell }
 import ./repair_news { is_fixed_since_rated }
 import ./response_fields { LineFields, Purse, has_refused_points, typed_points }
+import ./round_notices { earlier_round }
 
 view ResponseScreen() at "/respond" in Shell {
   live mine = await Server.responses.mine()
   live listed = await Server.features.list()
+  live earlier = earlier_round(@mine)
+  var withdrawals = 0
+
+  // Unsaved typing goes too, both from the form and from the device.
+  fn blank_form() {
+    for kept in drafts.all.filter(it => it.path == "/respond") { drafts.discard(kept) }
+    @withdrawals += 1
+  }
 
   <title>"Your response"</title>
   <header>
@@ -25,12 +34,24 @@ view ResponseScreen() at "/respond" in Shell {
         "Rate what you use. Then share out {budget} points, with the most on what matters most to you."
       </p>
     </hgroup>
-    if @mine.saved_at is some(saved_at) { <SavedNote saved_at={saved_at}/> }
+    if @mine.saved_at is some(saved_at) {
+      <SavedNote saved_at={saved_at} is_counted={@earlier is none} on.withdraw={blank_form()}/>
+    }
   </header>
+  if @earlier is some(round) {
+    <p class="alert primary">
+      "This is filled in from your response in Round {round}. It won't count in Round {@mine.open_round} until you save it."
+    </p>
+  }
   for line in @mine.retired {
+    points = line.points.with_noun("point", "points")
     <p class="alert warning">
-      if line.points > 0 {
-        "{line.name} has been retired. Your saved response still counts, but to save a new one you'll need to move the {line.points.with_noun("point", "points")} you gave it."
+      if @earlier is not none and line.points > 0 {
+        "{line.name} has been retired, so you can spend the {points} you gave it on something else."
+      } else if @earlier is not none {
+        "{line.name} has been retired, so saving will drop your rating of it."
+      } else if line.points > 0 {
+        "{line.name} has been retired. Your saved response still counts, but to save a new one you'll need to move the {points} you gave it."
       } else {
         "{line.name} has been retired. Your rating of it counts until you save a new response."
       }
@@ -39,17 +60,17 @@ view ResponseScreen() at "/respond" in Shell {
   if @mine.sheet.lines.is_empty() {
     <p class="empty">"There's nothing to rate yet. The manager lists the features first."</p>
   } else {
-    <ResponseForm mine={@mine} listed={@listed}/>
+    <ResponseForm mine={@mine} listed={@listed} withdrawals={@withdrawals}/>
   }
 }
 
-view SavedNote(saved_at: Moment) {
+view SavedNote(saved_at: Moment, is_counted: Bool, on.withdraw) {
   live decision = calls.deciding_on(saved_at)
 
   action withdraw() {
     skip if running
 
-    detail = "Your ratings and points will be erased, and will no longer count."
+    detail = "Your ratings and points will be erased, and won't count in this round. Closed rounds keep their totals."
     if await dialog.confirm(
       "Withdraw your response?",
       detail,
@@ -57,18 +78,20 @@ view SavedNote(saved_at: Moment) {
       is_destructive: true,
     ) {
       await Server.responses.withdraw(@decision.seen)
+      await on.withdraw()
     }
   }
 
   <div class="row">
-    <span class="status success">
+    <span class="status" class.success={is_counted}>
       <span>"Saved " <RelativeTime at={saved_at} is_past={true}/></span>
     </span>
     <button class="ghost small" on.click={withdraw()}>"Withdraw"</button>
   </div>
 }
 
-view ResponseForm(mine: MyResponse, listed: List<Feature>) {
+// It starts afresh after each withdrawal.
+view ResponseForm(mine: MyResponse, listed: List<Feature>, withdrawals: Int) {
   var draft = Draft.of(mine.sheet)
   live left = budget - @draft.lines.sum(typed_points)
   live gone = @draft.lines
@@ -93,7 +116,7 @@ view ResponseForm(mine: MyResponse, listed: List<Feature>) {
   <form
     class="response"
     edits={edit @draft}
-    key={1}
+    key={withdrawals}
     on.submit={
       await Server.responses.save(form)
       toasts.show("Thank you. Your response is counted.", kind: :success)

@@ -9,6 +9,7 @@ import ./figures { Bar, VerdictBadge, summary }
 import ./highlights { Highlights }
 import ./layout { Shell }
 import ./repair_news { RateAgainNotice, StageStatus }
+import ./round_notices { RespondAgainNotice, earlier_round }
 
 view ResultsScreen() at "/" in Shell {
   live found = await Server.results.all()
@@ -23,12 +24,16 @@ view ResultsScreen() at "/" in Shell {
         "{@found.response_count.with_noun("response", "responses")} so far. Everyone gets {budget} points to spend."
       </p>
     </hgroup>
-    if @mine.saved_at is not none {
+    if earlier_round(@mine) is not none {
+      <a class="button primary" href="/respond">"Respond again"</a>
+    } else if @mine.saved_at is not none {
       <a class="button" href="/respond">"Change your response"</a>
     } else if not @found.entries.is_empty() {
       <a class="button primary" href="/respond">"Spend your {budget} points"</a>
     }
   </header>
+  <RespondAgainNotice mine={@mine}/>
+  <RateAgainNotice listed={@found.entries.map(entry => entry.feature)} mine={@mine}/>
   if @found.entries.is_empty() {
     <div class="empty">
       <Icon name={icons.dumbbell}/>
@@ -43,7 +48,6 @@ view ResultsScreen() at "/" in Shell {
       <p>"Nobody has responded yet. The list and the chart appear with the first response."</p>
     </div>
   } else {
-    <RateAgainNotice listed={@found.entries.map(entry => entry.feature)} mine={@mine}/>
     <Standings results={@found}/>
   }
   <RetiredList retired={@found.retired}/>

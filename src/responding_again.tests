@@ -1,0 +1,84 @@
+// A member's response, once the round that it was saved in has closed.
+import test_tabs { css }
+import server/scenarios { wait }
+import ./features { feature_named, post_stage, retire }
+import ./main { play }
+import ./responses { fill_in, respond, saved_marks }
+import ./results
+import ./rounds { Members, first_round, start_round, totals }
+
+with scenarios, test_tabs
+
+test "a member is asked again, and their filled-in form counts only once it's saved" {
+  play(() => {
+    Members { meg, ann, bo, cy } = first_round()
+    start_round(meg)
+    expect not meg.open_tab("/").is_visible("Respond again")
+    tab = ann.open_tab("/results/{feature_named(ann, "Showers").id}")
+    expect not tab.has_text(css("main"), "That adds")
+    tab.click("Results")
+    expect tab.has_text(css("main"), "Your response is from Round 1. Please respond again")
+    tab.click("Respond again")
+    expect tab.texts(css(".alert")) == [
+      "This is filled in from your response in Round 1. It won't count in Round 2 until you save it.",
+    ]
+    expect tab.is_checked("Showers: 1, Awful") and tab.value("Points for Showers") == "12"
+    tab.click("Showers: 5, Great")
+    tab.click("Save response")
+    expect tab.texts(css(".repairs .score")) == ["16", "0", "0", "0"]
+    expect tab.is_visible("Change your response") and not tab.has_text(css("main"), "respond again")
+
+    bo.open_tab("/respond").click("Save response")
+    _ = cy.open_tab("/respond")
+    expect totals(meg.send(Server.results.all())) == (2, [30, 21, 20, 0])
+  })
+}
+
+test "points on a retired feature come back, and nothing says that an old response counts" {
+  play(() => {
+    Members { meg, ann, bo, .. } = first_round()
+    start_round(meg)
+    respond(ann, [("Showers", 5, 12), ("Parking", 3, 8), ("Sauna", 4, 0)])
+    wait(1m)
+    for name in ["Parking", "Sauna"] { retire(meg, name) }
+    post_stage(meg, "Showers", :fixed)
+    for round in [3, 4] {
+      start_round(meg)
+      tab = ann.open_tab("/")
+      tab.click("Update your ratings")
+      expect tab.is_checked("Showers: 5, Great") and tab.value("Points for Showers") == "12"
+      expect tab.is_visible("Fixed since you rated it") and tab.is_visible("8 points left to spend")
+      expect tab.texts(css(".alert")) == [
+        Text(
+          "This is filled in from your response in Round 2. It won't count in Round {round} until you save it."
+        ),
+        "Parking has been retired, so you can spend the 8 points you gave it on something else.",
+        "Sauna has been retired, so saving will drop your rating of it.",
+      ]
+      expect not tab.has_text(css("main"), "counts")
+      respond(bo, [("Music", 2, 20)])
+    }
+  })
+}
+
+test "withdrawing blanks the form, typing and all, and leaves a closed round's totals" {
+  play(() => {
+    Members { meg, bo, .. } = first_round()
+    start_round(meg)
+    if each(false, true) { respond(bo, saved_marks(bo)) }
+    tab = bo.open_tab("/respond")
+    if each(false, true) { fill_in(tab, [("Showers", 4, 7), ("Sauna", 2, 3)]) }
+    tab.click("Withdraw")
+    expect tab.has_text(css("dialog"), "Closed rounds keep their totals.")
+    tab.click("Withdraw it")
+    if each(false, true) { tab.reload() }
+    expect tab.texts(css(".ratings label:has(:checked)")) == List.filled(4, Text("Don't use"))
+    expect tab.is_visible("20 points left to spend") and tab.count(css(".alert")) == 0
+    expect saved_marks(bo).is_empty() and bo.send(Server.results.all()).response_count == 0
+    expect totals(bo.send(Server.rounds.one(1)).results) == (3, [93, 51, 20, 0])
+
+    fill_in(tab, [("Showers", 3, 20)])
+    tab.click("Save response")
+    expect saved_marks(bo) == [("Showers", 3, 20)]
+  })
+}
