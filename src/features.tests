@@ -164,7 +164,7 @@ test "a direct call can't put points on a retired feature" {
     with_music = ann.send(saving(ann, [("Music", 1, 20)]))
     retire(meg, "Music")
     seen = ann.send(Server.responses.mine()).sheet
-    expect ann.send(Server.responses.save(Edit.of(seen, with_music))) fails e
+    expect ann.send(Server.responses.save(1, Edit.of(seen, with_music))) fails e
       and e.message.starts_with("Music is no longer on the list.")
   })
 }

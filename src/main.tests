@@ -9,6 +9,7 @@ import ./features { feature_named, remove, rename, retire }
 import ./people { invited }
 import ./responses { Mark, fill_in, open_gym, respond, saved_marks, saving }
 import ./results { surveyed_gym }
+import ./rounds { first_round, starting, totals }
 
 // Starts the server, on a disk that has `files`, and runs a scene.
 fn play_on(files: [(Str, [u8])], scene: fn()) {
@@ -118,6 +119,42 @@ test "if a rating races with its feature's deletion, exactly one of them works" 
       expect replies.count(reply => reply.status() == 200) == 1
       expect replies.all(reply => reply.status() < 500)
     })
+  })
+}
+
+test "a save that races with a new round is in the closed one's totals, or is stopped"
+    with scenarios {
+  play(() => {
+    (meg, di) = (first_round().meg, joined("di"))
+    (rating, closing) = (saving(di, [("Sauna", 4, 20)]), starting(meg))
+    replies = simulate(only: [], () => tasks.map_index(3, i => {
+      if i == 0 { di.post_call(rating) } else { meg.post_call(closing) }
+    }))
+
+    expect replies[1..].count(reply => reply.status() == 200) == 1
+    closed = totals(meg.send(Server.rounds.one(1)).results)
+    if replies[0].status() == 200 {
+      expect closed == (4, [93, 51, 20, 20])
+    } else {
+      expect replies[0].contains("new_round") and saved_marks(di).is_empty()
+      expect closed == (3, [93, 51, 20, 0])
+    }
+
+    open = meg.send(Server.results.all())
+    expect open.round == 2 and open.response_count == 0
+  })
+}
+
+test "a crash as a round starts leaves the old one open or closed, and whole" with scenarios {
+  play(() => {
+    meg = first_round().meg
+    (before, closing) = (meg.send(Server.results.all()), starting(meg))
+    reply = simulate(() => meg.post_call(closing))
+    open = meg.send(Server.results.all())
+    if reply.end is :status(200) or open != before {
+      expect open.round == 2 and open.response_count == 0
+      expect meg.send(Server.rounds.one(1)).results == before
+    }
   })
 }
 

@@ -1,7 +1,8 @@
 // A member's response, once the round that it was saved in has closed.
 import test_tabs { css }
 import server/scenarios { wait }
-import ./features { feature_named, post_stage, retire }
+import ./account { joined }
+import ./features { add_feature, feature_named, post_stage, retire }
 import ./main { play }
 import ./responses { fill_in, respond, saved_marks }
 import ./results
@@ -80,5 +81,83 @@ test "withdrawing blanks the form, typing and all, and leaves a closed round's t
     fill_in(tab, [("Showers", 3, 20)])
     tab.click("Save response")
     expect saved_marks(bo) == [("Showers", 3, 20)]
+  })
+}
+
+// ## When the round changes under a form
+
+fn stop_notice(round: Int) -> Text {
+  "That wasn't saved, because Round {round} has started. Your entries are still here. Save again to count them in it."
+}
+
+test "the first Save is stopped and keeps what was typed, and the second counts in the new round" {
+  (has_responded, page_has_heard, list_changes) =
+    (each(false, true), each(false, true), each(false, true))
+  play(() => {
+    Members { meg, ann, .. } = first_round()
+    member = if has_responded { ann } else { joined("di") }
+    (tab, saved) = (member.open_tab("/respond"), saved_marks(member))
+    fill_in(tab, [("Showers", 4, 11), ("Parking", 2, 9)])
+    if not page_has_heard {
+      tab.set_network(:late_request(2s))
+      tab.click("Save response")
+    }
+
+    start_round(meg)
+    if list_changes { _ = add_feature(meg, "Pool") }
+    wait(10s)
+    tab.set_network(:ok)
+    if page_has_heard { tab.click("Save response") }
+    expect tab.is_visible(stop_notice(2)) and saved_marks(member) == saved
+    expect tab.is_checked("Showers: 4, Good") and tab.value("Points for Showers") == "11"
+
+    tab.click("Save response")
+    expect totals(meg.send(Server.results.all())) is (1, [27, 11, 0, ..])
+    expect totals(meg.send(Server.rounds.one(1)).results) == (3, [93, 51, 20, 0])
+  })
+}
+
+test "a form that wasn't touched is stopped too, and again by each new round" {
+  play(() => {
+    Members { meg, ann, bo, .. } = first_round()
+    tab = ann.open_tab("/respond")
+    for round in [2, 3] {
+      respond(bo, [("Music", 1, 20)])
+      start_round(meg)
+      wait(10s)
+      tab.click("Save response")
+      expect tab.is_visible(stop_notice(round))
+      expect meg.send(Server.results.all()).response_count == 0
+    }
+
+    tab.click("Save response")
+    expect totals(meg.send(Server.results.all())) == (1, [48, 16, 0, 0])
+  })
+}
+
+test "a save whose reply was lost stays in its round, though it's sent again after the close" {
+  play(() => {
+    Members { meg, ann, .. } = first_round()
+    tab = ann.open_tab("/respond")
+    (is_changed, page_gives_up) = (each(false, true), each(false, true))
+    if is_changed { tab.click("Showers: 2, Poor") }
+    wait(1m)
+    saved_at = ann.send(Server.responses.mine()).saved_at
+    tab.set_network(:lost_reply(if page_gives_up { 1000 } else { 2 }))
+    tab.click("Save response")
+    expect ann.send(Server.responses.mine()).saved_at != saved_at and tab.address() == "/respond"
+    start_round(meg)
+    wait(2m)
+    tab.set_network(:ok)
+    wait(1m)
+    if page_gives_up { tab.click("Save response") }
+
+    // A form that has seen its saved value change takes that press for a new Save, and stops it.
+    expect tab.is_visible(
+      if page_gives_up and is_changed { stop_notice(2) } else { "Respond again" }
+    )
+    expect meg.send(Server.results.all()).response_count == 0
+    expect totals(meg.send(Server.rounds.one(1)).results)
+      == (3, [if is_changed { 81 } else { 93 }, 51, 20, 0])
   })
 }

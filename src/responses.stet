@@ -76,27 +76,44 @@ export query mine(user: User, db: State) -> MyResponse {
 }
 
 // An Edit keeps a save that arrives late from undoing a newer one from another device.
-export mutation save(user: User, edit db: State, edit tx: Tx, change: Edit<Sheet>) -> Sheet {
+// `round` is the one that the member means it for.
+export mutation save(
+  user: User,
+  edit db: State,
+  edit tx: Tx,
+  round: Int,
+  change: Edit<Sheet>,
+) -> Sheet {
   // What's stored is what they sent, so nothing of their old response is left.
   claim if succeeds {
-    change.over(mine(user, old db).sheet) returns sent and has_saved(db, tx.user_id, sent, tx.now)
+    change.over(mine(user, old db).sheet) returns sent
+      and has_saved(db, tx.user_id, sent, tx.now, round)
   }
 
   // Unless it's out of date, it's accepted exactly when it counts and rates only what's listed.
   claim if change.over(mine(user, old db).sheet) returns sent {
-    succeeds == (sent.counts() and rates_only_listed(old db, sent))
+    succeeds
+      == (round == (old db).open_round() and sent.counts() and rates_only_listed(old db, sent))
   }
 
   claim changes_only_response_of(old db, db, tx.user_id)
 
-  replace_response(edit db, tx.user_id, change.over(mine(user, db).sheet), tx.now)
+  sheet = change.over(mine(user, db).sheet)
+  if round != db.open_round() {
+    fail calls.invalid("That wasn't saved, because a new round has started.").with_code("new_round")
+  }
+
+  replace_response(edit db, tx.user_id, sheet, tx.now)
   mine(user, db).sheet
 }
 
-spec fn has_saved(db: State, member_id: Str, sent: Sheet, now: Moment) -> Bool {
+spec fn has_saved(db: State, member_id: Str, sent: Sheet, now: Moment, round: Int) -> Bool {
   stored = db.responses.row(member_id) else return false
   response = opened(stored) else return false
-  stored.owner == member_id and sent.says(response.answers) and response.saved_at == now
+  stored.owner == member_id
+    and sent.says(response.answers)
+    and response.saved_at == now
+    and response.round == round
 }
 
 // Each rating is of a current feature, under the name that it has now.
@@ -116,7 +133,7 @@ spec fn changes_only_response_of(before: State, after: State, member_id: Str) ->
 
 fn replace_response(edit db: State, member_id: Str, sheet: Sheet, now: Moment) {
   claim succeeds == (sheet.counts() and rates_only_listed(old db, sheet))
-  claim if succeeds { has_saved(db, member_id, sheet, now) }
+  claim if succeeds { has_saved(db, member_id, sheet, now, db.open_round()) }
 
   if sheet.lines.first_where(line => not is_current(db, line)) is some(gone) {
     fail calls.invalid("{gone.name} is no longer on the list. Move its points to another feature.")

@@ -20,13 +20,13 @@ pub fn open_gym() -> TestClient {
 
 // The call that the member's page would make to save just these marks.
 pub fn saving(member: TestClient, marks: [Mark]) -> ExportCall<Sheet> {
-  seen = member.send(Server.responses.mine()).sheet
-  lines = seen.lines.map(line => {
+  seen = member.send(Server.responses.mine())
+  lines = seen.sheet.lines.map(line => {
     mark = marks.first_where(it => it.0 == line.name)
     Line { ..line, rating: mark.map(it => it.1), points: mark.map(it => it.2) else 0 }
   })
 
-  Server.responses.save(Edit.of(seen, Sheet { lines }))
+  Server.responses.save(seen.open_round, Edit.of(seen.sheet, Sheet { lines }))
 }
 
 pub fn respond(member: TestClient, marks: [Mark]) { _ = member.send(saving(member, marks)) }
@@ -70,7 +70,7 @@ test "a direct call can't rate a made-up feature, or come from a visitor" {
     seen = ann.send(Server.responses.mine()).sheet
     for feature_id in [Text("made-up"), seen.lines[0].feature_id] {
       forged = Sheet { lines: [Line { feature_id, name: "Moat", rating: 1, points: 20 }] }
-      expect ann.send(Server.responses.save(Edit.of(seen, forged))) fails e
+      expect ann.send(Server.responses.save(1, Edit.of(seen, forged))) fails e
         and e.message.starts_with("Moat is no longer on the list.")
     }
 

@@ -115,7 +115,7 @@ fn Model.save(edit self, member: Member, client: TestClient, split: Split) {
   lines =
     marks.map(((it, rating, points)) => Line { feature_id: it.id, name: it.name, rating, points })
   seen = client.send(Server.responses.mine()).sheet
-  saving = Server.responses.save(Edit.of(seen, Sheet { lines }))
+  saving = Server.responses.save(1, Edit.of(seen, Sheet { lines }))
   if first.is_retired or next.is_retired {
     expect client.send(saving) fails e and e.message.contains("no longer on the list")
     return

@@ -63,9 +63,9 @@ async function invite(manager, email) {
 
 // Gives everything one rating, and the first feature all the points.
 async function respond(cookie, rating) {
-  const was = (await call(cookie, "responses/mine")).sheet
+  const { sheet: was, open_round: round } = await call(cookie, "responses/mine")
   const lines = was.lines.map((line, i) => ({ ...line, rating, points: i === 0 ? 20 : 0 }))
-  await call(cookie, "responses/save", { change: { was, now: { lines } } })
+  await call(cookie, "responses/save", { round, change: { was, now: { lines } } })
 }
 
 // Returns a function that waits for a query's next result, as Server.follow_changes does.

@@ -60,7 +60,7 @@ view ResponseScreen() at "/respond" in Shell {
   if @mine.sheet.lines.is_empty() {
     <p class="empty">"There's nothing to rate yet. The manager lists the features first."</p>
   } else {
-    <ResponseForm mine={@mine} listed={@listed} withdrawals={@withdrawals}/>
+    <ResponseForm key={@withdrawals} mine={@mine} listed={@listed}/>
   }
 }
 
@@ -90,13 +90,22 @@ view SavedNote(saved_at: Moment, is_counted: Bool, on.withdraw) {
   </div>
 }
 
-// It starts afresh after each withdrawal.
-view ResponseForm(mine: MyResponse, listed: List<Feature>, withdrawals: Int) {
+view ResponseForm(mine: MyResponse, listed: List<Feature>) {
   var draft = Draft.of(mine.sheet)
+
+  // The round that the member takes to be open. It moves on only as a Save tells them of a new one.
+  var known_round = mine.open_round
+  var was_stopped = false
+
   live left = budget - @draft.lines.sum(typed_points)
   live gone = @draft.lines
     .map(line => Text(line.feature_id.text()))
     .filter(id => not mine.sheet.lines.any(line => line.feature_id == id))
+
+  fn tell_if_new(meant: Int, open_round: Int) {
+    @was_stopped = open_round > meant
+    if @was_stopped { @known_round = open_round }
+  }
 
   // A draft keeps a row that's been edited, but one whose feature has gone could never be saved.
   task drop_gone_lines {
@@ -116,9 +125,21 @@ view ResponseForm(mine: MyResponse, listed: List<Feature>, withdrawals: Int) {
   <form
     class="response"
     edits={edit @draft}
-    key={withdrawals}
+    key={1}
     on.submit={
-      await Server.responses.save(form)
+      // This comes first, so that one stop serves if the form also stops for another change.
+      meant = @known_round
+      tell_if_new(meant, mine.open_round)
+      await Server.responses.save(meant, form) catch refusal {
+        // The page may not have heard of the new round yet.
+        if refusal.code is some("new_round" | "changed_elsewhere") {
+          tell_if_new(meant, (await Server.responses.mine()).open_round)
+        }
+
+        if refusal.code == "new_round" { return }
+        fail refusal
+      }
+
       toasts.show("Thank you. Your response is counted.", kind: :success)
       router.push("/")
     }
@@ -140,6 +161,11 @@ view ResponseForm(mine: MyResponse, listed: List<Feature>, withdrawals: Int) {
     <p class="muted">
       "Saving replaces your earlier response. Other people, including the manager, are only shown the totals. The totals change as soon as you save, so someone watching them could work out what you said."
     </p>
+    if @was_stopped {
+      <p class="alert warning new-round" role="alert">
+        "That wasn't saved, because Round {@known_round} has started. Your entries are still here. Save again to count them in it."
+      </p>
+    }
     <div class="save-bar">
       <Purse left={@left} has_refused_entry={@draft.lines.any(has_refused_points)}/>
       <button class="primary" disabled={@left != 0}>"Save response"</button>
