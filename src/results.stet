@@ -14,12 +14,32 @@ pub data Entry { feature: Feature, place: Int, verdict: Verdict, tally: Tally }
 // A retired feature's figures stay on show, so that retiring one can't bury a problem.
 pub data Retired { feature: Feature, tally: Tally }
 
-pub data Results { round: Int, response_count: Int, entries: List<Entry>, retired: List<Retired> }
+// What the next round is compared with. `scores` has each feature that was rated and not retired,
+// by its id.
+pub data Baseline { response_count: Int, scores: Map<Text, Int> }
+
+// A closed round saves one of these, so a change to any part of it is a change to a saved type.
+pub data Results {
+  round: Int,
+  response_count: Int,
+  entries: List<Entry>,
+  retired: List<Retired>,
+  previous: Baseline? = none,
+}
 
 // The features that have ratings, retired or not.
 pub fn Results.rated_ids(self) -> List<Text> {
   tallies = @entries.map(it => it.tally) + @retired.map(it => it.tally)
   tallies.filter(it => it.raters > 0).map(it => it.feature_id)
+}
+
+fn Results.baseline(self) -> Baseline {
+  var scores = Map<Text, Int>()
+  for entry in @entries {
+    if entry.tally.raters > 0 { scores[entry.feature.id] = entry.tally.score }
+  }
+
+  Baseline { response_count: @response_count, scores }
 }
 
 // Whether this is a saved feature, beside its own figures from the open round's responses.
@@ -70,6 +90,7 @@ pub fn work_out(db: State) -> Results {
     response_count,
     entries: repair_list(current, by_id),
     retired: retired.map(tally => Retired { feature: by_id[tally.feature_id], tally }),
+    previous: db.closed_rounds.read(db.open_round() - 1, closed => closed.results.baseline()),
   }
 
   proof picks_each_once(db, tallies, current, false)

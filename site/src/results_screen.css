@@ -13,6 +13,7 @@
 }
 
 .repairs small { grid-column: 2 }
+.comparison { grid-column: 2 / -1; font-size: 0.875em; font-weight: 550 }
 .place { grid-area: 1 / 1 / span 3; color: var(--muted-foreground); font-size: 1.25rem; font-weight: 700 }
 .title { --gap: 0.2rem 0.5rem }
 .name { color: inherit; font-size: 1.05em; font-weight: 650; overflow-wrap: anywhere }

@@ -3,13 +3,14 @@ import icons { Icon }
 import ../../share/scale { budget, top_mark }
 import ../../src/account
 import ../../src/responses
-import ../../src/results { Entry, Results, Retired }
+import ../../src/results { Results, Retired }
 import ./chart { Chart }
 import ./figures { Bar, VerdictBadge, summary }
 import ./highlights { Highlights }
 import ./layout { Shell }
+import ./per_response { comparison }
 import ./repair_news { RateAgainNotice, StageStatus }
-import ./round_notices { RespondAgainNotice, earlier_round }
+import ./round_notices { EarlyResultsNotice, NoResponsesYet, RespondAgainNotice, earlier_round }
 
 view ResultsScreen() at "/" in Shell {
   live found = await Server.results.all()
@@ -20,8 +21,11 @@ view ResultsScreen() at "/" in Shell {
   <header>
     <hgroup>
       <h1>"What to fix first"</h1>
-      <p>
-        "{@found.response_count.with_noun("response", "responses")} so far. Everyone gets {budget} points to spend."
+      <p class="row">
+        <span class="badge">"Round {@found.round}"</span>
+        <span>
+          "{@found.response_count.with_noun("response", "responses")} so far. Everyone gets {budget} points to spend."
+        </span>
       </p>
     </hgroup>
     if earlier_round(@mine) is not none {
@@ -34,6 +38,10 @@ view ResultsScreen() at "/" in Shell {
   </header>
   <RespondAgainNotice mine={@mine}/>
   <RateAgainNotice listed={@found.entries.map(entry => entry.feature)} mine={@mine}/>
+  <EarlyResultsNotice results={@found}/>
+  if @found.response_count == 0 and (@found.round > 1 or not @found.entries.is_empty()) {
+    <NoResponsesYet round={@found.round}/>
+  }
   if @found.entries.is_empty() {
     <div class="empty">
       <Icon name={icons.dumbbell}/>
@@ -42,12 +50,7 @@ view ResultsScreen() at "/" in Shell {
         <a class="button primary" href="/features">"List your features"</a>
       }
     </div>
-  } else if @found.response_count == 0 {
-    <div class="empty">
-      <Icon name={icons.coins}/>
-      <p>"Nobody has responded yet. The list and the chart appear with the first response."</p>
-    </div>
-  } else {
+  } else if @found.response_count > 0 {
     <Standings results={@found}/>
   }
   <RetiredList retired={@found.retired}/>
@@ -61,13 +64,13 @@ fn feature_address(id: Str, closed_round: Int?) -> Href {
 pub view Standings(results: Results, closed_round: Int? = none) {
   <Highlights entries={results.entries}/>
   <div class="columns results">
-    <RepairList entries={results.entries} closed_round={closed_round}/>
+    <RepairList results={results} closed_round={closed_round}/>
     <Chart entries={results.entries}/>
   </div>
 }
 
-view RepairList(entries: List<Entry>, closed_round: Int?) {
-  live top_score = entries.first()?.tally.score else 0
+view RepairList(results: Results, closed_round: Int?) {
+  live top_score = results.entries.first()?.tally.score else 0
 
   <section>
     <hgroup>
@@ -77,7 +80,7 @@ view RepairList(entries: List<Entry>, closed_round: Int?) {
       </p>
     </hgroup>
     <ol class="repairs">
-      for entry in entries key entry.feature.id {
+      for entry in results.entries key entry.feature.id {
         <li class="verdict-{entry.verdict.name}">
           <span class="place">"{entry.place}"</span>
           <div class="row title">
@@ -92,6 +95,9 @@ view RepairList(entries: List<Entry>, closed_round: Int?) {
           <strong class="score">{entry.tally.score.with_commas()}</strong>
           <Bar value={entry.tally.score} most={@top_score}/>
           <small class="muted">{summary(entry.tally)}</small>
+          if comparison(entry.tally, results) is some(text) {
+            <span class="comparison">{text}</span>
+          }
         </li>
       }
     </ol>

@@ -1,0 +1,79 @@
+// Whether a repair helped, going by one round against another.
+import calls { Seen }
+import test_tabs { css }
+import server/scenarios
+import ./account { joined }
+import ./features { feature_named, retire }
+import ./main { play }
+import ./responses { respond, saved_marks, withdraw_response }
+import ./rounds { Members, first_round, start_round }
+
+with scenarios, test_tabs
+
+test "each rated feature is compared with the round before, per response" {
+  play(() => {
+    Members { meg, ann, bo, .. } = first_round()
+    start_round(meg)
+    tab = ann.open_tab("/")
+    expect tab.has_text(css(".empty"), "Nobody has responded yet in Round 2.")
+    tab.click("See the results of Round 1")
+    expect tab.texts(css(".comparison"))
+      == ["31.0 per response", "17.0 per response", "6.7 per response"]
+
+    respond(ann, [("Showers", 5, 12), ("Parking", 3, 8)])
+    tab.visit("/")
+    expect tab.is_visible("Early results: 1 response so far, against 3 in Round 1.")
+    expect tab.texts(css(".verdict-unrated .name")) == ["Music", "Sauna"]
+    expect tab.texts(css(".comparison"))
+      == ["16.0 per response, down from 17.0", "0.0 per response, down from 31.0"]
+
+    respond(bo, saved_marks(bo))
+    for address in ["/", "/rounds/2"] {
+      if address != "/" { start_round(meg) }
+      tab.visit(address)
+      expect not tab.has_text(css("main"), "Early results")
+      expect tab.texts(css(".comparison")) == [
+        "15.0 per response, down from 31.0",
+        "10.5 per response, down from 17.0",
+        "10.0 per response, up from 6.7",
+      ]
+    }
+  })
+}
+
+test "a feature isn't compared if it was unrated or retired as the round before closed" {
+  play(() => {
+    Members { meg, ann, bo, .. } = first_round()
+    start_round(meg)
+    for member in [ann, bo] { respond(member, saved_marks(member)) }
+    withdraw_response(bo)
+    retire(meg, "Parking")
+    start_round(meg)
+    meg.send(Server.features.set_retired(Seen.of(feature_named(meg, "Parking")), false))
+    respond(bo, [("Music", 2, 20), ("Parking", 1, 0)])
+    expect bo.open_tab("/").texts(css(".comparison")) == ["60.0 per response", "0.0 per response"]
+  })
+}
+
+test "results stop being early at exactly half of the last round's responses" {
+  play(() => {
+    Members { meg, ann, bo, .. } = first_round()
+    respond(joined("di"), [("Sauna", 5, 20)])
+    start_round(meg)
+    expect not ann.open_tab("/").has_text(css("main"), "Early results")
+    respond(ann, [("Sauna", 5, 20)])
+    expect ann.open_tab("/").is_visible("Early results: 1 response so far, against 4 in Round 1.")
+    respond(bo, [("Sauna", 5, 20)])
+    expect not ann.open_tab("/").has_text(css("main"), "Early results")
+  })
+}
+
+test "an empty round links to the last one, even if there's nothing to rate" {
+  play(() => {
+    meg = first_round().meg
+    start_round(meg)
+    for name in ["Showers", "Parking", "Music", "Sauna"] { retire(meg, name) }
+    tab = meg.open_tab("/")
+    expect tab.is_visible("List your features") and tab.is_visible("See the results of Round 1")
+  })
+}
