@@ -1,7 +1,7 @@
 // Whether a repair helped, going by one round against another.
 import calls { Seen }
-import test_tabs { css }
-import server/scenarios
+import test_tabs { BrowserTab, css }
+import server/scenarios { TestClient }
 import ./account { joined }
 import ./features { feature_named, retire }
 import ./main { play }
@@ -75,5 +75,51 @@ test "an empty round links to the last one, even if there's nothing to rate" {
     for name in ["Showers", "Parking", "Music", "Sauna"] { retire(meg, name) }
     tab = meg.open_tab("/")
     expect tab.is_visible("List your features") and tab.is_visible("See the results of Round 1")
+  })
+}
+
+fn open_feature(member: TestClient, name: Str) -> BrowserTab {
+  member.open_tab("/results/{feature_named(member, name).id}")
+}
+
+fn history(tab: BrowserTab) -> List<Text> {
+  tab.texts(css(".history tbody td")).chunks(6).map(row => row.join("|"))
+}
+
+test "a feature's history has each round in which it was rated, newest first" {
+  play(() => {
+    Members { meg, ann, bo, .. } = first_round()
+    start_round(meg)
+    respond(ann, [("Showers", 5, 12), ("Parking", 3, 8)])
+    respond(bo, saved_marks(bo))
+    tab = open_feature(ann, "Showers")
+    expect history(tab) == ["Round 2 (open)|2|1|30|15.0|3.5", "Round 1|3|1|93|31.0|1.7"]
+    tab.click("Round 1")
+    expect tab.texts(css(".stats dd")) == ["1", "93", "27", "1.7"]
+    expect not open_feature(ann, "Sauna").is_visible("History")
+
+    withdraw_response(bo)
+    retire(meg, "Parking")
+    start_round(meg)
+    respond(bo, [("Music", 2, 20)])
+    expect history(open_feature(ann, "Music"))
+      == ["Round 3 (open)|1|1|60|60.0|2.0", "Round 1|3|3|20|6.7|1.0"]
+    expect history(open_feature(ann, "Parking"))
+      == ["Round 2|1|Retired|16|16.0|3.0", "Round 1|3|2|51|17.0|3.3"]
+  })
+}
+
+test "a long history goes on to a second page" {
+  play(() => {
+    meg = first_round().meg
+    for _ in 2..=26 {
+      start_round(meg)
+      respond(meg, [("Showers", 4, 20)])
+    }
+
+    tab = open_feature(meg, "Showers")
+    expect history(tab).size == 25 and history(tab)[1] == "Round 25|1|1|20|20.0|4.0"
+    tab.click("Next page")
+    expect history(tab) == ["Round 1|3|1|93|31.0|1.7"]
   })
 }

@@ -166,32 +166,61 @@ spec fn standing_in(results: Results, id: Str) -> (Int?, Verdict?) {
   (entry?.place, entry?.verdict)
 }
 
-export query one(_: User, db: State, id: Text) -> Detail {
+// How a feature did in one round. `place` is none if it was retired.
+pub data RoundFigures {
+  round: Int,
+  response_count: Int,
+  place: Int?,
+  score: Int,
+  raters: Int,
+  rating_total: Int,
+}
+
+// `history` has each round in which the feature has ratings, newest first.
+pub data LiveDetail { detail: Detail, history: List<RoundFigures> }
+
+export query one(_: User, db: State, id: Text) -> LiveDetail {
   claim succeeds == (db.features.row(id) is not none)
   claim if succeeds {
-    result.feature.id == id and belong_together(result.feature, result.tally, db)
+    result.detail.feature.id == id
+      and belong_together(result.detail.feature, result.detail.tally, db)
   }
 
   // Its place and label are those on the repair list.
   claim if succeeds {
-    (result.place, result.verdict) == standing_in(work_out(db), id)
+    (result.detail.place, result.detail.verdict) == standing_in(work_out(db), id)
   }
 
   results = work_out(db)
   proof is_found(db, id, results.entries.map(it => it.feature.id), false)
   proof is_found(db, id, results.retired.map(it => it.feature.id), true)
-  results.detail(id)
+  detail = results.detail(id) else fail calls.not_found("That feature isn't on the list.")
+  closed = db.closed_rounds.all().reversed().map(row => row.value().results.figures_of(id))
+  LiveDetail { detail, history: ([results.figures_of(id)] + closed).filter_map(it => it) }
 }
 
-pub fn Results.detail(self, id: Str) -> Detail {
+pub fn Results.detail(self, id: Str) -> Detail? {
   if @entries.first_where(it => it.feature.id == id) is some(entry) {
     Entry { feature, tally, place, verdict } = entry
     return Detail { feature, tally, place, verdict }
   }
 
-  retired = @retired.first_where(it => it.feature.id == id)
-    else fail calls.not_found("That feature isn't on the list.")
+  retired = try @retired.first_where(it => it.feature.id == id)
   Detail { feature: retired.feature, tally: retired.tally }
+}
+
+fn Results.figures_of(self, id: Str) -> RoundFigures? {
+  Detail { tally, place, .. } = try @detail(id)
+  Tally { score, raters, rating_total, .. } = tally
+  if raters == 0 { return none }
+  RoundFigures {
+    round: @round,
+    response_count: @response_count,
+    place,
+    score,
+    raters,
+    rating_total,
+  }
 }
 
 proof fn is_found(db: State, id: Text, shown_ids: [Text], is_retired: Bool) {

@@ -113,7 +113,7 @@ test "a feature's page shows the sum behind its score, and the reader's own part
     tab = signed_in("bo").open_tab("/")
     tab.click(css(".repairs a", text: "Showers"))
     expect tab.texts(css(".stats dd")) == ["1", "56", "18", "2.0"]
-    expect tab.texts(css("tbody td")).chunks(5).map(row => row.join("|")) == [
+    expect tab.texts(css(".wide tbody td")).chunks(5).map(row => row.join("|")) == [
       "1 Awful|1|10|4|40",
       "2 Poor|0|0|3|0",
       "3 Okay|1|8|2|16",

@@ -30,7 +30,8 @@ pub data PastDetail { closed_at: Moment, detail: Detail }
 
 export query feature(_: User, db: State, round: Int, id: Text) -> PastDetail {
   ClosedRound { closed_at, results } = closed_round(db, round)
-  PastDetail { closed_at, detail: results.detail(id) }
+  detail = results.detail(id) else fail calls.not_found("That feature wasn't in Round {round}.")
+  PastDetail { closed_at, detail }
 }
 
 fn closed_round(db: State, round: Int) -> ClosedRound {

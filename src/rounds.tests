@@ -204,7 +204,7 @@ test "a closed round reads the same, whatever becomes of its responses and featu
     pool = add_feature(meg, "Pool")
     expect before.size == 5 and first_round_screens(office) == before
     office.visit("/rounds/1/{pool}")
-    expect office.is_visible("That feature isn't on the list.")
+    expect office.is_visible("That feature wasn't in Round 1.")
 
     start_round(meg)
     office.visit("/rounds/2")

@@ -9,6 +9,7 @@ import ../../src/results { Detail }
 import ../../src/sheet { Line }
 import ../../src/tally { Band }
 import ./figures { Bar, VerdictBadge, average_text }
+import ./history { History }
 import ./layout { Shell }
 import ./repair_news { RepairNews }
 
@@ -24,8 +25,9 @@ view FeatureScreen(id: Text) at "/results/{id}" in Shell {
     none
   }
 
-  <title>{@found.feature.wording.name}</title>
-  <FeatureFigures detail={@found} own_line={@own_line} may_post_news={@me.is_manager}/>
+  <title>{@found.detail.feature.wording.name}</title>
+  <FeatureFigures detail={@found.detail} own_line={@own_line} may_post_news={@me.is_manager}/>
+  <History feature_id={id} history={@found.history} open_round={@mine.open_round}/>
 }
 
 pub view FeatureFigures(
@@ -62,7 +64,8 @@ pub view FeatureFigures(
     <div><dt>"Score"</dt><dd>{detail.tally.score.with_commas()}</dd></div>
     <div><dt>"Points given"</dt><dd>{detail.tally.points.with_commas()}</dd></div>
     <div>
-      <dt>"Average rating"</dt><dd>{average_text(detail.tally) else "–"}</dd>
+      <dt>"Average rating"</dt>
+      <dd>{average_text(detail.tally.rating_total, detail.tally.raters) else "–"}</dd>
     </div>
   </dl>
   <div class="columns">

@@ -17,14 +17,15 @@ pub fn average_rating(tally: Tally) -> F64? {
 }
 
 // An average that isn't liked is never rounded up to the mark for being liked.
-pub fn average_text(tally: Tally) -> Text? {
-  average = try average_rating(tally)
-  if is_liked(tally.rating_total, tally.raters) { return average.to_fixed(1) }
+pub fn average_text(rating_total: Int, raters: Int) -> Text? {
+  if raters == 0 { return none }
+  average = F64(rating_total) / F64(raters)
+  if is_liked(rating_total, raters) { return average.to_fixed(1) }
   min(average, F64(liked_tenths - 1) / 10.0).to_fixed(1)
 }
 
 pub fn summary(tally: Tally) -> Text {
-  average = average_text(tally) else return "No ratings or points"
+  average = average_text(tally.rating_total, tally.raters) else return "No ratings or points"
   points = tally.points.with_noun("point", "points")
   "{points} · rated {average} by {tally.raters.with_noun("member", "members")}"
 }

@@ -14,6 +14,10 @@ fn tenths_per_response(score: Int, response_count: Int) -> Int {
 
 fn written(tenths: Int) -> Text { "{tenths / 10}.{tenths % 10}" }
 
+pub fn per_response_text(score: Int, response_count: Int) -> Text {
+  written(tenths_per_response(score, response_count))
+}
+
 // A feature that has no ratings has no such line.
 pub fn comparison(tally: Tally, results: Results) -> Text? {
   if tally.raters == 0 { return none }
