@@ -20,6 +20,11 @@ html { scroll-padding-top: 5rem }
 h1, h2, p, .brand { overflow-wrap: anywhere }
 .brand span { display: -webkit-box; -webkit-box-orient: vertical; -webkit-line-clamp: 2; overflow: hidden }
 
+/* On a tablet, a manager's links would leave no room for the club's name. */
+@media (48rem <= width < 60rem) {
+  .shell > header nav svg { display: none }
+}
+
 .rating-1 { --tone: var(--rating-1) }
 .rating-2 { --tone: var(--rating-2) }
 .rating-3 { --tone: var(--rating-3) }

@@ -2,12 +2,13 @@
 import calls { Edit }
 import test_tabs { BrowserTab, css }
 import server/scenarios { TestClient, anonymous, becomes_true, wait }
-import ./account { signed_in }
+import ./account { joined, signed_in }
 import ./club { Settings }
 import ./features { News, Wording, add_feature, feature_named, retire }
 import ./main { play }
 import ./people
 import ./responses { respond }
+import ./rounds { start_round }
 
 with scenarios, test_tabs
 
@@ -79,6 +80,56 @@ test "no screen is too wide, with every text as long as it may be and in one wor
     if is_too_wide(open_on_phone(anonymous(), "/")) { too_wide.push("the welcome") }
     expect too_wide == []
     expect tab.bounding_box(css(".brand")).height <= tab.bounding_box(css(".shell > header")).height
+  })
+}
+
+test "the rounds and a feature's history fit, with every text as long as it may be" {
+  set_time_limit(3m)
+  (name, retired) = ("W".repeat(40), "M".repeat(40))
+  play(() => {
+    meg = signed_in("meg")
+    id = meg.send(Server.features.add(Wording { name, description: "W".repeat(140) }))
+    retired_id = add_feature(meg, retired)
+    news = News { stage: :fixed, note: "W".repeat(500) }
+    _ = meg.send(Server.features.post_news(id, Edit.of(feature_named(meg, name).news, news)))
+    respond(meg, [(name, 1, 12), (retired, 2, 8)])
+    retire(meg, retired)
+    start_round(meg)
+    respond(joined("ann"), [(name, 1, 20)])
+
+    tab = open_on_phone(meg, "/")
+    var too_wide = List<Text>()
+    for address in [
+      Text("/"),
+      "/respond",
+      "/results/{id}",
+      "/results/{retired_id}",
+      "/rounds/1",
+      "/rounds/1/{id}",
+      "/rounds",
+    ] {
+      tab.visit(address)
+
+      // A table that scrolls in its own box would still hide a column.
+      is_cut_off =
+        tab.bounding_boxes(css("nav a, td")).any(it => it.x + it.width > F64(phone_width))
+      if is_too_wide(tab) or is_cut_off { too_wide.push(address) }
+    }
+
+    tab.click("Start a new round")
+    expect too_wide == [] and not is_too_wide(tab)
+  })
+}
+
+test "a manager's links leave room for the club's name, on a small phone or a tablet" {
+  play(() => {
+    tab = signed_in("meg").open_tab("/")
+    one_line = tab.bounding_box(css(".brand span")).height
+    for width in [360, 768, 960] {
+      tab.resize(width, 800)
+      expect tab.bounding_box(css(".brand span")).height < 1.5 * one_line
+      expect not tab.overflows_horizontally(css("html, nav"))
+    }
   })
 }
 
