@@ -2,10 +2,11 @@ import server/access_test { Customer }
 import server/scenarios { TestClient, anonymous }
 import server/two_worlds
 import ./account { joined, signed_in }
-import ./features { remove, rename, retire }
+import ./features { feature_named, remove, rename, retire }
 import ./main { play }
 import ./people { invited }
 import ./responses { Mark, open_gym, respond, saving }
+import ./rounds { start_round }
 
 // This fails if a member can see or change what's another's, or use what's only for managers. It
 // finds each export by itself.
@@ -80,6 +81,35 @@ test "nobody else can tell who said what, or which ratings go together" with sce
     retire(meg, "Music")
     remove(meg, "Hours")
     for name in ["Showers", "Music"] { draw_refusals(meg, name) }
+    for outsider in [meg, cy] { respond(outsider, [("Showers", 1, 20)]) }
+  })
+}
+
+// Ann responds in Round 1. Then either she responds again, or Bo does for the first time.
+test "nobody else can tell who responded in a round, or whether they had before" with scenarios {
+  set_time_limit(5m)
+  two_worlds.run(play, worlds => {
+    (meg, ann, bo, cy) = (open_gym(), joined("ann"), joined("bo"), invited("cy").0)
+    respond(ann, [("Music", 2, 20)])
+    start_round(meg)
+    (anns, bos) = (saving(ann, [("Showers", 1, 20)]), saving(bo, [("Showers", 1, 20)]))
+    _ = worlds.secretly_either(
+      owner: ann,
+      outsiders: [meg, cy, anonymous()],
+      () => ann.post_call(anns),
+      () => bo.post_call(bos),
+    )
+
+    start_round(meg)
+    remove(meg, "Hours")
+    for name in ["Showers", "Music"] {
+      draw_refusals(meg, name)
+      for round in [1, 2] {
+        _ = cy.send(Server.rounds.one(round))
+        _ = cy.send(Server.rounds.feature(round, feature_named(cy, name).id))
+      }
+    }
+
     for outsider in [meg, cy] { respond(outsider, [("Showers", 1, 20)]) }
   })
 }

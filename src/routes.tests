@@ -6,6 +6,8 @@ import ../share/scale { Points, Rating }
 import ./account { joined, signed_in }
 import ./features { Wording, add_feature, feature_named }
 import ./main { play }
+import ./results { Results, RoundFigures }
+import ./rounds
 import ./sheet { Line, Sheet }
 import ./tally { Tally }
 
@@ -23,20 +25,35 @@ type Action =
   | delete(Pick)
   | toggle_retired(Pick)
   | move_last(Pick)
+  | start_round
   | restart
 
 type Actions = List<Action> where it.size <= 16
 
 data Listed { id: Text, name: Text, is_retired: Bool = false }
 data Said { member: Member, id: Text, rating: Rating, points: Points }
-data Model { listed: List<Listed> = [], said: List<Said> = [] }
 
-test "the server agrees with a plain model" (first: (Split, Split, Split), later: Actions)
-    with scenarios {
+// A round's features, and what was said in it.
+data Round { listed: List<Listed>, said: List<Said> }
+
+// `said` has everyone's latest response, and `counted` has those who saved theirs in the open
+// round.
+data Model {
+  listed: List<Listed> = [],
+  said: List<Said> = [],
+  counted: List<Member> = [],
+  closed: List<Round> = [],
+}
+
+test "the server agrees with a plain model" (
+  first: (Split, Split, Split),
+  starts_a_round: Bool,
+  later: Actions,
+) with scenarios {
   set_time_limit(2m)
 
   // Everyone responds first, so that even a short list of actions has something to disturb.
-  opening: List<Action> = [
+  var opening: List<Action> = [
     :add,
     :add,
     :add,
@@ -45,6 +62,7 @@ test "the server agrees with a plain model" (first: (Split, Split, Split), later
     :save(:ann, first.1),
     :save(:bo, first.2),
   ]
+  if starts_a_round { opening.push(:start_round) }
   play(() => {
     clients = [signed_in("meg"), joined("ann"), joined("bo")]
     var model = Model {}
@@ -52,12 +70,21 @@ test "the server agrees with a plain model" (first: (Split, Split, Split), later
       model.take_step(clients, action, new_name: "Court {step}")
       for member in Member.all { model.compare(member, clients[Int(member)]) }
     }
+
+    model.compare_past(clients[Int(Member.ann)])
   })
 }
 
 fn Model.picked(self, pick: Int) -> Int { pick % @listed.size }
 
-fn Model.is_rated(self, id: Str) -> Bool { @said.any(it => it.id == id) }
+fn Model.is_rated(self, id: Str) -> Bool {
+  (@said + @closed.flat_map(round => round.said)).any(it => it.id == id)
+}
+
+// From Round 1 to the open one.
+fn Model.every_round(self) -> List<Round> {
+  @closed + [Round { listed: @listed, said: @said.filter(it => @counted.has(it.member)) }]
+}
 
 fn Model.take_step(edit self, clients: [TestClient], action: Action, new_name: Text) {
   meg = clients[Int(Member.meg)]
@@ -102,6 +129,17 @@ fn Model.take_step(edit self, clients: [TestClient], action: Action, new_name: T
       meg.send(Server.features.move(moved.id, none))
       @listed.push(moved)
     }
+    :start_round => {
+      open = @every_round()[@closed.size]
+      starting = Server.rounds.start_next(@closed.size + 1)
+      if open.said.is_empty() {
+        expect meg.send(starting) fails e and e.message.contains("no responses")
+      } else {
+        meg.send(starting)
+        @closed.push(open)
+        @counted.clear()
+      }
+    }
     :restart => {
       kill()
       start([])
@@ -115,25 +153,33 @@ fn Model.save(edit self, member: Member, client: TestClient, split: Split) {
   lines =
     marks.map(((it, rating, points)) => Line { feature_id: it.id, name: it.name, rating, points })
   seen = client.send(Server.responses.mine()).sheet
-  saving = Server.responses.save(1, Edit.of(seen, Sheet { lines }))
+  saving = Server.responses.save(@closed.size + 1, Edit.of(seen, Sheet { lines }))
   if first.is_retired or next.is_retired {
     expect client.send(saving) fails e and e.message.contains("no longer on the list")
     return
   }
 
   _ = client.send(saving)
+  @counted.push(member)
   @said.retain(it => it.member != member)
   for (it, rating, points) in marks { @said.push(Said { member, id: it.id, rating, points }) }
 }
 
-fn Model.score(self, id: Str) -> Int {
+fn Round.score(self, id: Str) -> Int {
   @said.filter(it => it.id == id).sum(it => it.points * (5 - it.rating))
 }
 
-fn Model.compare(self, member: Member, client: TestClient) {
-  shown = client.send(Server.results.all())
+fn Round.response_count(self) -> Int { Member.all.count(who => @said.any(it => it.member == who)) }
+
+fn Round.place(self, id: Str) -> Int? {
   current = @listed.filter(it => not it.is_retired)
-  expect shown.response_count == Member.all.count(who => @said.any(it => it.member == who))
+  if not current.any(it => it.id == id) { return none }
+  1 + current.count(it => @score(it.id) > @score(id))
+}
+
+fn Round.compare(self, shown: Results, previous: Round?) {
+  current = @listed.filter(it => not it.is_retired)
+  expect shown.response_count == @response_count()
   expect shown.entries.map(it => Text(it.feature.wording.name))
     == current.sorted_by(it => -@score(it.id)).map(it => it.name)
   expect shown.retired.map(it => it.feature.id)
@@ -141,9 +187,47 @@ fn Model.compare(self, member: Member, client: TestClient) {
   for it in shown.retired { @compare_tally(it.feature.id, it.tally) }
   for entry in shown.entries {
     @compare_tally(entry.feature.id, entry.tally)
-    expect entry.place == 1 + current.count(it => @score(it.id) > @score(entry.feature.id))
+    expect entry.place == @place(entry.feature.id)
   }
 
+  expect shown.previous?.response_count == previous?.response_count()
+  earlier = previous else return
+  for feature in @listed {
+    was_ranked =
+      earlier.said.any(it => it.id == feature.id) and earlier.place(feature.id) is not none
+    expect shown.previous?.scores.get(feature.id)
+      == if was_ranked { some(earlier.score(feature.id)) } else { none }
+  }
+}
+
+fn Model.compare_past(self, client: TestClient) {
+  for i, round in @closed {
+    round.compare(client.send(Server.rounds.one(i + 1)).results, @closed[..i].last())
+  }
+
+  for feature in @listed {
+    var history = List<RoundFigures>()
+    for i, round in @every_round() {
+      said = round.said.filter(it => it.id == feature.id)
+      if said.is_empty() { continue }
+      history.insert(0, RoundFigures {
+        round: i + 1,
+        response_count: round.response_count(),
+        place: round.place(feature.id),
+        score: round.score(feature.id),
+        raters: said.size,
+        rating_total: said.sum(it => Int(it.rating)),
+      })
+    }
+
+    expect client.send(Server.results.one(feature.id)).history == history
+  }
+}
+
+fn Model.compare(self, member: Member, client: TestClient) {
+  @every_round()[@closed.size].compare(client.send(Server.results.all()), @closed.last())
+
+  current = @listed.filter(it => not it.is_retired)
   mine = client.send(Server.responses.mine())
   expect mine.sheet.lines == current.map(it => @line(member, it))
   expect mine.retired == @listed
@@ -162,7 +246,7 @@ fn Model.line(self, member: Member, feature: Listed) -> Line {
   }
 }
 
-fn Model.compare_tally(self, id: Str, tally: Tally) {
+fn Round.compare_tally(self, id: Str, tally: Tally) {
   said = @said.filter(it => it.id == id)
   expect tally.score == @score(id) and tally.points == said.sum(it => Int(it.points))
   expect tally.raters == said.size and tally.rating_total == said.sum(it => Int(it.rating))
