@@ -1,6 +1,7 @@
 #!/usr/bin/env node
 // Runs the built server for a large club, and checks that a save costs about as much with a crowd
-// watching the results as a few lookups do. It compares CPU times, so a slow machine passes too.
+// watching the results as a few lookups do, even after fifty rounds. It compares CPU times, so a
+// slow machine passes too.
 import assert from "node:assert/strict"
 import { spawn } from "node:child_process"
 import { existsSync, readFileSync, writeFileSync } from "node:fs"
@@ -104,6 +105,20 @@ try {
   for (let i = 0; i < featureCount; i++) {
     ids.push(await call(meg, "features/add", { wording: { name: `Court ${i}` } }))
   }
+
+  const saveAlone = () => cpuTicks(async () => {
+    for (let i = 0; i < 300; i++) await respond(meg, 1 + (i % 5))
+  })
+  const inFirstRound = await saveAlone()
+  for (let closing = 1; closing <= 50; closing++) {
+    await call(meg, "rounds/start_next", { closing })
+    await respond(meg, 1)
+  }
+  const growth = (await saveAlone()) / inFirstRound
+  const roundsReport = `after fifty rounds, a save costs ${growth.toFixed(1)} times as much`
+  assert(growth < 3, roundsReport)
+  console.log(roundsReport)
+
   for (let i = 0; i < memberCount; i++) {
     members.push(await invite(meg, `member${i}@example.com`))
     await respond(members[i].cookie, 1)
