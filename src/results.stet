@@ -29,6 +29,12 @@ pub data Results {
 
 // The features that have ratings, retired or not.
 pub fn Results.rated_ids(self) -> List<Text> {
+  claim every id: Text {
+    result.has(id)
+      == (@entries.any(it => it.tally.feature_id == id and it.tally.raters > 0)
+        or @retired.any(it => it.tally.feature_id == id and it.tally.raters > 0))
+  }
+
   tallies = @entries.map(it => it.tally) + @retired.map(it => it.tally)
   tallies.filter(it => it.raters > 0).map(it => it.feature_id)
 }

@@ -22,6 +22,11 @@ export query list(_: User, db: State) -> Rounds {
 pub data PastResults { closed_at: Moment, results: Results }
 
 export query one(_: User, db: State, round: Int) -> PastResults {
+  claim succeeds == (db.closed_rounds.row(round) is not none)
+  claim if succeeds {
+    db.closed_rounds.row(round) is some(closed) and identical(result.results, closed.results)
+  }
+
   ClosedRound { closed_at, results } = closed_round(db, round)
   PastResults { closed_at, results }
 }
@@ -40,6 +45,13 @@ fn closed_round(db: State, round: Int) -> ClosedRound {
 
 // `closing` is the round that the manager means to close.
 export mutation start_next(_: Staff, edit db: State, edit tx: Tx, closing: Int) {
+  claim succeeds == (closing == (old db).open_round() and (old db).open_responses().size > 0)
+  claim if succeeds { db.open_round() == closing + 1 }
+  claim identical(db.features, old db.features) and identical(db.responses, old db.responses)
+
+  // No old answer is carried into the new round's figures.
+  claim if succeeds and (old db).has_no_response_ahead() { db.open_responses().size == 0 }
+
   round = db.open_round()
   if closing != round {
     fail calls.invalid("Round {closing} has already closed, so Round {round} stays open.")

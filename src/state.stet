@@ -166,6 +166,19 @@ spec fn State.has_every_rated_feature(self) -> Bool {
 
 pub proof fn new_club_has_every_rated_feature() { claim State {}.has_every_rated_feature() }
 
+// Whether no response is waiting to be counted in a round that hasn't opened.
+pub spec fn State.has_no_response_ahead(self) -> Bool {
+  every member_id: Text {
+    if @responses.row(member_id) is some(stored) and opened(stored) is some(response) {
+      response.round <= @open_round()
+    }
+  }
+}
+
+pub proof fn new_club_is_in_round_one() {
+  claim State {}.open_round() == 1 and State {}.has_no_response_ahead()
+}
+
 pub const database = saved_state.Database<State>.new()
 
 // Users sign in with an email address that they've shown is theirs. Their session is in a cookie.
@@ -272,5 +285,16 @@ pub State is saved_state.Stored {
 
     kept_round = tx.keeps_rule("a new response is in the open round", in_open_round)
     proved require kept_round
+
+    if not tx.skips_proof {
+      proved require if before.has_no_response_ahead() { after.has_no_response_ahead() }
+
+      // A round closes with exactly the results that were on show.
+      proved require every round: Int {
+        if before.closed_rounds.row(round) is none and closed_rounds.row(round) is some(closed) {
+          identical(closed.results, results.work_out(before))
+        }
+      }
+    }
   }
 }
