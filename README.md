@@ -1,6 +1,6 @@
 # What to Fix First
 
-A feedback page for a gym or a club. The manager lists its features. Each member rates the ones they use from 1 to 5, and spends twenty points on what matters to them. A feature's score is each member's points times how far their rating falls short of 5, added up. Everyone sees a live repair list, and a chart that separates real problems from loud but minor gripes. When the manager marks something fixed, those who rated it are asked to look again.
+A feedback page for a gym or a club. The manager lists its features. Each member rates the ones they use from 1 to 5, and spends twenty points on what matters to them. A feature's score is each member's points times how far their rating falls short of 5, added up. Everyone sees a live repair list, and a chart that separates real problems from loud but minor gripes. When the manager marks something fixed, those who rated it are asked to look again. A new round asks everyone afresh, and shows whether a repair helped.
 
     ADMIN_EMAIL=you@example.com ADMIN_PASSWORD=a-long-password stet run --watch
 
@@ -8,11 +8,20 @@ Open http://127.0.0.1:8081, sign in as that manager, and list some features. Mem
 
 NOTES.md has the rules. To read the code, start with src/response.stet, src/state.stet and src/tally.stet. The page is in site/.
 
+## Rounds
+Exactly one round is open, and the live figures count only the responses that were saved in it. Once it has a response, a manager can choose "Start a new round" on the Rounds screen. That closes it for good and opens the next, with the same features and news.
+
+- A closed round keeps its results as they stood, and anyone who is signed in can read them from the Rounds screen.
+- Members are asked to respond again. Their form has their last answers, which count only once they save it. So people who have left drop out.
+- Turnout varies, so each rated feature shows its score per response, against the round before: "15.0 per response, down from 31.0". Lower is better. A feature's own page has its history.
+
 ## What a manager should know
+- **A round with one response shows that whole response,** though not whose it is. Once the round has closed it stays on show, even if that member withdraws. So wait for more before you start another.
+- A feature that has ratings in a closed round can never be renamed or deleted, only retired.
 - You can retire any feature, even the top one. Members who save while it's retired lose their rating and points for it, so it may come back with a lower score.
 - Ratings stay when you edit a description, so don't change what it means.
 - Each account has one response, including yours. The app can't tell who is behind an address, so someone with several addresses has several says. Making the club invitation only leaves that up to the managers.
-- A disabled member's response keeps counting, and they can't sign in to change or withdraw it.
+- A disabled member's response keeps counting until its round closes, and they can't sign in to change or withdraw it.
 - Only people who have signed in see the totals, but those change with each save. Someone who watches them could work out what a member said, so don't promise secrecy.
 - When you disable or demote a manager, each invitation that they last gave the role of manager becomes an invitation to be a member. Someone who has already accepted stays a manager, so look over the People screen.
 - Go by the score for what to fix first. A label only names a quarter of the chart, by the plain average, so a Real problem can score 0, and a Minor gripe can top the list.
@@ -21,24 +30,28 @@ NOTES.md has the rules. To read the code, start with src/response.stet, src/stat
 **Proved of every change,** including any that's added later (src/state.stet):
 - No account can add, change or remove another's response, and nor can a manager's.
 - Only a manager can change the features, the settings or someone else's name.
-- A feature that any saved response rates can't be renamed or deleted. A new response rates only features that are listed and not retired. So no change leaves an answer without its feature.
+- A feature that's rated in a saved response or a closed round can't be renamed or deleted. A new response rates only features that are listed and not retired. So no change leaves an answer without its feature.
+- Only a manager can close a round, and only the open one. It's saved with exactly the results that it had at that moment, and is never changed or removed afterwards.
+- A response is saved only in the open round, and starting a round changes no response.
 
 **Proved of responses** (src/responses.stet, src/sheet.stet and src/response.stet):
 - Every response spends exactly twenty points, has ratings from 1 to 5, and rates nothing twice.
-- A save from an up-to-date form is accepted exactly when it spends twenty points, all on rated features, rates nothing twice, and rates only current features under their present names.
+- A save from an up-to-date form is accepted exactly when it's meant for the open round, spends twenty points, all on rated features, rates nothing twice, and rates only current features under their present names.
 - What's then stored is just the ratings and points that were sent, so nothing of the old response is left.
 - Withdrawing removes your response, and is refused only if its time of saving isn't the one that you saw.
-- Your form is sent just the current features, under their names, with your own saved answers and when you saved them. It's also sent each retired feature that you rated.
+- Your form is sent just the current features, under their names, with your own saved answers and when and in which round you saved them. It's also sent each retired feature that you rated.
 
-**Proved of the results,** from the saved rows to what the server returns (src/results.stet, src/tally.stet and src/ranking.stet):
+**Proved of the live results,** from the saved rows to what the server returns (src/results.stet, src/tally.stet and src/ranking.stet):
 - Each current feature is on the list once, and each retired one is below it once, with its own figures.
-- Those figures count every saved response once. That covers the score, the points, the number of raters, the total of their ratings, the complaints, and each row of the feature's table. The rows add up to the totals.
+- Those figures count each response of the open round once, and no other. That covers the score, the points, the number of raters, the total of their ratings, the complaints, and each row of the feature's table. The rows add up to the totals.
 - Higher scores come first, equal scores share a place, and each label is the one that NOTES.md gives.
 - A feature's own page gets the same figures, place and label.
 - One response adds from 0 to 80 to a score. A feature with no points scores 0 however many complain, and a minor gripe always has fewer points than a real problem.
 - A feature's figures are the same whichever member gave which response.
 
-**Proved of a manager's work** (src/features.stet): from an up-to-date screen, any feature can be retired or brought back, and any unrated one deleted. Retiring one or posting news changes no response.
+**Proved of a manager's work** (src/features.stet and src/rounds.stet): from an up-to-date screen, any feature can be retired or brought back, and any unrated one deleted. Retiring one or posting news changes no response. Starting a round works exactly when the one that was meant is open and has a response. It changes no feature, and the next round opens with no responses. A closed round's page is sent the results that were saved.
+
+**Proved of the page** (site/src/per_response.stet): a score per response is worked out to the nearest tenth, with halves rounded up. Writing and comparing it are only tested.
 
 **Where the proofs stop:**
 - They trust Stet's store, its sign-in to say who is calling, and its `Edit` to hand over what was sent and to spot a form that's out of date.
@@ -49,16 +62,17 @@ NOTES.md has the rules. To read the code, start with src/response.stet, src/stat
 **Checked at run time:** a response that's loaded spends twenty points and rates nothing twice. Ratings, points and any text that's saved are within their limits. No two features have the same name. No change is saved that makes an invitee a manager without recording who did it, or that leaves such a record naming someone who is no longer an active manager.
 
 **Only tested:**
-- Saving through lost replies, races and crashes. src/routes.tests also compares the whole server with a plain model, on generated actions.
-- No reply or refusal says who has responded, who said what, or which ratings go together, beyond what the totals show. Visitors see no results. The compiler limits which functions can open a saved response, and which queries can show the totals. Responses aren't anonymous to whoever runs the server.
+- Saving through lost replies, races and crashes, and starting a round through races and crashes. src/routes.tests also compares the whole server with a plain model, on generated actions.
+- The list of rounds, a feature's page in a closed round, its history, and which earlier score it's compared with. Also that responses from before there were rounds open in Round 1.
+- No reply or refusal says who responded in any round, who said what, or which ratings go together, beyond what the totals show. Visitors see no results. The compiler limits which functions can open a saved response, and which exports can add them up. Responses aren't anonymous to whoever runs the server.
 - Adding, rewording and ordering features, and what news is saved. The form and tied features follow the manager's order.
 - That a removed manager's invitations lose their role. src/invitations.tests compares the roles with a plain model, and opens clubs that the release before saved.
 - The rest of accounts and invitations, and closing the club to newcomers. The compiler refuses the library's calls for setting someone else's password or address.
-- That a save stays cheap while a crowd watches the results (test/crowd.mjs).
-- Everything on the page. That includes the averages, which it works out from the proved totals, and that one reads 3.5 or more just when its feature is liked. It also includes the chart, the purse, fitting a phone, the warning before a save drops a rating, and asking members to look again.
+- That a save stays cheap while a crowd watches the results, and after fifty rounds (test/crowd.mjs).
+- Everything else on the page. That includes the averages, which it works out from the proved totals, and that one reads 3.5 or more just when its feature is liked. It also includes the chart, the purse, fitting a phone, the warning before a save drops a rating, stopping a Save once when the round changes, and asking members to look or respond again.
 
 ## Stet's parts
-The page uses the starter's look, data_table, sortable, icons, dialog, menus, toasts and tooltips. The repair list and the response form aren't data tables, since neither should be sorted or paged: one is a ranking, and the other a form. Stet has no chart, so that's plain SVG.
+The page uses the starter's look, data_table, sortable, icons, dialog, menus, toasts and tooltips. The repair list and the response form aren't data tables, since neither should be sorted or paged: one is a ranking, and the other a form. The rounds are a plain list of links, as the retired features are. Stet has no chart, so that's plain SVG.
 
 ## Putting it online
 Stet's pages are experimental.
@@ -70,4 +84,6 @@ For a hosting service, run `stet release --verify --target x86_64-linux-gnu` and
 - ADMIN_EMAIL and ADMIN_PASSWORD add a manager. Use an address that's yours, since its mail can reset the password. If no manager can sign in, a new address adds another.
 - SMTP is the mail relay's HOST:PORT, and SMTP_LOGIN is user:password@HOST if it needs a login. MAIL_FROM is the sender's address, and SITE_URL is where a mail's links lead.
 
-If you upgrade from a release that didn't record who invited a manager, look over the invited managers on the People screen. If the club has a disabled manager, they'll have become invited members. But the app can't tell if one was invited by a manager who had already been demoted. Take a backup first, since the earlier release may refuse what this one saves.
+Take a backup before you upgrade, since an earlier release refuses what this one saves. Responses from before there were rounds belong to Round 1.
+
+If you upgrade from a release that didn't record who invited a manager, look over the invited managers on the People screen. If the club has a disabled manager, they'll have become invited members. But the app can't tell if one was invited by a manager who had already been demoted.
