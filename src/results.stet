@@ -89,8 +89,15 @@ pub fn work_out(db: State) -> Results {
 
   by_id = features_by_id(db)
   access.Totals { response_count, tallies } = access.totals(db)
+  prove every it in tallies {
+    by_id.has(it.feature_id)
+      and db.features.row(it.feature_id)?.is_retired == by_id[it.feature_id].is_retired
+  }
+
   current = tallies.filter(tally => not by_id[tally.feature_id].is_retired)
   retired = tallies.filter(tally => by_id[tally.feature_id].is_retired)
+  proof picks_each_once(db, tallies, current, false)
+  proof picks_each_once(db, tallies, retired, true)
   results = Results {
     round: db.open_round(),
     response_count,
@@ -99,8 +106,6 @@ pub fn work_out(db: State) -> Results {
     previous: db.closed_rounds.read(db.open_round() - 1, closed => closed.results.baseline()),
   }
 
-  proof picks_each_once(db, tallies, current, false)
-  proof picks_each_once(db, tallies, retired, true)
   prove results.entries.map(it => it.feature.id)
     == results.entries.map(it => it.tally).map(it => it.feature_id)
   prove results.retired.map(it => it.feature.id) == retired.map(it => it.feature_id)
