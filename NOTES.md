@@ -1,13 +1,13 @@
 # Notes
 
 ## Open questions
-None.
+- Is a rare second copy of a reminder better than a lost one? If the server or the relay fails just as a mail is handed over, nobody can tell whether it went. For now it's sent again under the same Message-ID, which many mailboxes show only once.
 
 ## Rules that always hold
 Who may see and do what:
 - A visitor sees the club's name, and can sign in or join. Nothing else.
 - A member sees the repair list, the chart and each feature's totals, in every round. They can save, replace and withdraw their own response.
-- A manager can also list features, post news of repairs, start a new round, name the club, and look after accounts.
+- A manager can also list features, post news of repairs, start a new round, send reminders, name the club, and look after accounts.
 - Nobody is shown whose a rating is, or who responded in any round, and that includes managers. The totals can still give a response away, and the form says so.
 
 Invitations:
@@ -26,6 +26,12 @@ Rounds:
 - A closed round's results are exactly those at the moment it closed, and nothing that anyone does later changes them.
 - A response counts once, and only in the round in which its member saved it.
 - Starting a round changes nobody's ratings or points.
+
+Reminders:
+- Only a manager can send a reminder, and only to an active account.
+- However often managers ask, nobody is reminded twice in one round.
+- Reminding changes no response and no result.
+- No mail goes to someone who has responded in the open round. Reminding them looks to a manager just like reminding anyone else, so it doesn't show who responded.
 
 The repair list:
 - A feature's score is each member's points for it, times how far their rating falls short of 5, added up.
@@ -59,6 +65,9 @@ The rest:
 - A response from an earlier round fills in its member's form, and the front page asks them to respond again. Saving it counts, even unchanged. Until then, a feature's page doesn't show their own part.
 - If the round changes while a form is open, its first Save is stopped and says why, even if nothing was typed. What was typed stays.
 - Withdrawing erases the saved response, whichever round it's from, and blanks the form, unsaved typing included.
+- A reminder's mail is decided as it's about to go, which may be after an outage. It has the club's name at that moment. It's dropped for good if its person has responded or is disabled by then, or if its round has closed. Until then it's tried again, even if the relay refuses it.
+- Someone who was spared a mail has still had that round's reminder, even if they then withdraw their response.
+- A row that reads "Reminded" goes on doing so while its account is disabled.
 - A score per response is written to one decimal, with halves rounded up. It's compared, as written, with the round just before, if the feature was rated and not retired when that closed. A closed round's list keeps its comparisons.
 - A feature's history has a row for each round in which it has ratings, newest first.
 - Results are called early while the open round has some responses, but fewer than half of the last round's.
