@@ -35,9 +35,18 @@ pub fn own_response(db: State, user: User) -> Response? {
   stored.read(private_rows.read_as(user.id))
 }
 
+// This is only for deciding on a mail, since nobody may be shown who has responded.
+pub fn has_responded(db: State, member_id: Str) -> Bool {
+  claim result
+    == (db.responses.row(member_id) is some(row) and opened(row)?.round == db.open_round())
+
+  stored = db.responses.get(member_id) else return false
+  stored.read(private_rows.read_as(stored.owner))?.round == db.open_round()
+}
+
 pub data Totals { response_count: Int, tallies: List<Tally> }
 
-// Every member may see the open round's totals. This is the only way to other people's responses,
+// Every member may see the open round's totals. This is the only way to other people's answers,
 // and nothing that it returns says whose they are.
 pub fn totals(db: State) -> Totals {
   claim result.response_count == db.open_responses().size

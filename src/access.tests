@@ -141,6 +141,7 @@ fn set_up_users(name: Str) -> Customer {
       "/_calls/people/*",
       "/_calls/club/* except /_calls/club/about",
       "/_calls/features/* except /_calls/features/list",
+      "/_calls/reminders/*",
       "/_calls/rounds/start_next",
     ],
     refused: [(signed_out, "/_calls/account/me")],

@@ -15,13 +15,22 @@ import server/private_rows
 import server/saved_state
 import ./access
 import ./people
+import ./reminder_mail
 import ./results
 import ./rounds
 import ./routes
 import ./state { database }
 
 // Only these can look inside a saved response. This doesn't cover a copy of one.
-claim never uses private_rows.read_as except [access.own_response, access.totals, state.State.rules]
+claim never uses private_rows.read_as except [
+  access.own_response,
+  access.has_responded,
+  access.totals,
+  state.State.rules,
+]
+
+// Only the task that mails reminders can ask who has responded, and it replies to nobody.
+claim never uses access.has_responded except [reminder_mail.send_queued]
 
 // Only these can add up the responses, and each needs a signed-in caller.
 claim never uses access.totals except [results.all, results.one, rounds.start_next]

@@ -54,6 +54,7 @@ pub data Person {
   role: Role,
   is_invited: Bool,
   is_disabled: Bool,
+  is_reminded: Bool,
   may_change: Bool,
 }
 
@@ -65,6 +66,7 @@ export query list(staff: Staff) -> List<Person> {
     role: roles.with_rank(member.role),
     is_invited: member.invited,
     is_disabled: member.disabled,
+    is_reminded: database.state().is_reminded(member.id),
     may_change: member.id != staff.id,
   })
 }

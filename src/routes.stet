@@ -6,6 +6,8 @@ import ./account_mail
 import ./club
 import ./features
 import ./people
+import ./reminder_mail
+import ./reminders
 import ./reset
 import ./responses
 import ./results
@@ -25,6 +27,7 @@ pub fn add(edit router: backend.Router) {
   club.add_routes(edit router)
   features.add_routes(edit router)
   people.add_routes(edit router)
+  reminders.add_routes(edit router)
   reset.add_routes(edit router)
   responses.add_routes(edit router)
   results.add_routes(edit router)
@@ -32,6 +35,7 @@ pub fn add(edit router: backend.Router) {
   backend.add_sign_out(edit router, database)
   router.background(() => account_mail.send_codes(database))
   router.background(() => account_mail.send_links(database))
+  router.background(() => reminder_mail.send_queued())
 }
 
 // Says who sent each request.

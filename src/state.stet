@@ -89,6 +89,10 @@ pub RoundIndexes is store.Indexes<Int, ClosedRound> {
 // counts as given by every manager.
 pub type Sponsor = manager(id: Text) | every_manager
 
+pub fn is_active(accounts: members.Members, id: Str) -> Bool {
+  accounts.get(id) is some(member) and not member.invited and not member.disabled
+}
+
 // Someone who has only been invited isn't a manager yet.
 pub fn is_active_manager(accounts: members.Members, id: Str) -> Bool {
   member = accounts.get(id) else return false
@@ -113,11 +117,18 @@ pub type State {
 
   // By number, from 1.
   pub closed_rounds: store.Table<Int, ClosedRound, store.InMemory, RoundIndexes> = store.Table(),
+
+  // By user id, the last round in which they were reminded, whether or not that sent them a mail.
+  pub reminders: store.Table<Text, Int> = store.Table(),
 }
 
 pub State is store.Tables
 
 pub fn State.open_round(self) -> Int { @closed_rounds.size() + 1 }
+
+pub fn State.is_reminded(self, member_id: Str) -> Bool {
+  @reminders.get(member_id) == @open_round()
+}
 
 // Each member's response, once.
 pub spec fn State.saved_responses(self) -> [Response] {
@@ -200,7 +211,7 @@ pub State is saved_state.Stored {
   // nothing is saved.
   fn rules(before: State, after: State, edit tx: saved_state.Tx) {
     // A new table won't compile until it's listed here. Give it a rule, or write `name: _`.
-    State { club, names, sponsors, features, responses, closed_rounds } = after
+    State { club, names, sponsors, features, responses, closed_rounds, reminders } = after
     is_manager = tx.role >= Role.manager.rank()
 
     only_own_name = names.all_changes(before.names, (member_id, _, _) => member_id == tx.user_id)
@@ -285,6 +296,18 @@ pub State is saved_state.Stored {
 
     kept_round = tx.keeps_rule("a new response is in the open round", in_open_round)
     proved require kept_round
+
+    may_remind = reminders.all_changes(before.reminders, (member_id, _, _) => {
+      is_manager and is_active(tx.members, member_id)
+    })
+
+    kept_reminding = tx.keeps_rule("only a manager reminds, and only an active account", may_remind)
+    proved require kept_reminding
+
+    stays_reminded =
+      reminders.all_changes(before.reminders, (_, _, round) => round == before.open_round())
+    kept_reminded = tx.keeps_rule("a reminder is for the open round, and stays", stays_reminded)
+    proved require kept_reminded
 
     if not tx.skips_proof {
       proved require if before.has_no_response_ahead() { after.has_no_response_ahead() }

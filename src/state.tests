@@ -158,6 +158,37 @@ test "whoever makes an invitee a manager is their sponsor" {
   expect (tx.broken_rule is none) == (role is :member)
 }
 
+test "only a manager reminds, and only an active account" {
+  (role, is_invited, is_disabled) = (each(0, manager), each(false, true), each(false, true))
+  var after = State {}, tx = saved_state.fake_tx("meg", Moment.epoch(), role)
+  bo = add_account(edit tx, "bo", :member, is_invited)
+  if is_disabled {
+    members.disable(edit tx, bo, members.allowed_by_app(), database)
+  }
+
+  reminded = if each(true, false) { bo } else { "no-such-account" }
+  after.reminders.put(reminded, 1)
+  saved_state.run_rules(State {}, after, edit tx)
+  if role == manager and reminded == bo and not is_invited and not is_disabled {
+    expect tx.broken_rule is none
+  } else {
+    expect tx.broken_rule?.text() == "only a manager reminds, and only an active account"
+  }
+}
+
+test "a reminder is for the open round, and stays" {
+  var before = State {}, tx = saved_state.fake_tx("meg", Moment.epoch(), manager)
+  bo = add_account(edit tx, "bo", :member, is_invited: false)
+  before.closed_rounds.insert(1, closed(1))
+  before.closed_rounds.insert(2, closed(2))
+  before.reminders.insert(bo, 2)
+  var after = copy before
+  round: Int? = each(none, some(1), some(3), some(4))
+  if round is some(it) { after.reminders.put(bo, it) } else { after.reminders.remove(bo) }
+  saved_state.run_rules(before, after, edit tx)
+  expect (tx.broken_rule is none) == (round == 3)
+}
+
 test "the limits on a name, a description and a note count characters" {
   expect FeatureName.of("é".repeat(40)) is not none and FeatureName.of("e".repeat(41)) is none
   expect Description.of("é".repeat(140)) is not none and Description.of("e".repeat(141)) is none

@@ -1,0 +1,66 @@
+// Mails the reminders that managers have asked for. They wait in the store, so they outlast a
+// restart or an outage of the relay.
+import error
+import json { Json }
+import smtp
+import server/jobs
+import server/mail
+import server/members
+import ./access
+import ./account_mail
+import ./mail_settings { Mailer }
+import ./state { database, is_active, State }
+
+pub data Reminder { member_id: Text, round: Int }
+
+pub Reminder is Json { is_saved = true }
+
+pub data Mails {}
+
+pub Mails is jobs.Queue {
+  name = "reminders"
+  Value = Reminder
+}
+
+// Runs until the server stops. `account_mail.send_links` logs what's wrong with the settings.
+pub fn send_queued() {
+  (mailer, site_url) = account_mail.read_settings() catch _ { return }
+
+  // A manager can't ask a second time, so a mail is tried for as long as it's wanted.
+  options = jobs.Options { give_up: :not_ever }
+  Mails {}.run_calls(database, :one_peer, job => send(mailer, site_url, job), options)
+}
+
+// If this fails, it's called again later.
+fn send(mailer: Mailer, site_url: Href, job: jobs.Job<Reminder>) {
+  if not is_wanted(database.state(), database.members(), job.value) { return }
+  message = compose(mailer.sender, site_url, job.value)
+
+  // The relay may be slow, so this asks again before the last line. The key lets a mailbox hide a
+  // second copy, if an earlier try went through unconfirmed.
+  jobs.require_sent(mail.try_send_smtp_if(mailer.relay, job.idempotency_key, message, () => {
+    is_wanted(database.state(), database.members(), job.value)
+  }))
+}
+
+// A mail that outlived its round would come on top of the next round's.
+fn is_wanted(db: State, accounts: members.Members, reminder: Reminder) -> Bool {
+  reminder.round == db.open_round()
+    and is_active(accounts, reminder.member_id)
+    and not access.has_responded(db, reminder.member_id)
+}
+
+fn compose(sender: smtp.Address, site_url: Href, reminder: Reminder) -> smtp.Mail {
+  member = database.members().get(reminder.member_id) else panic("an active account isn't removed")
+  address = smtp.Address.parse_international(member.name)
+    else fail jobs.give_up(error.other("a member's address can't be mailed"))
+
+  club_name = copy database.state().club.name
+  link: Href = "{site_url}/respond"
+  smtp.Mail {
+    sender: smtp.Mailbox { name: "", address: sender },
+    to: [smtp.Mailbox { name: "", address }],
+    subject: "{club_name}: have your say in Round {reminder.round}",
+    text: "Please respond in Round {reminder.round}, to tell {club_name} what to fix first:\n\n{link}\n",
+  }
+}

@@ -1,0 +1,40 @@
+// A manager reminds people to respond. Nothing here looks at who has responded, so that no reply
+// can give it away. reminder_mail.stet spares those people later, where no manager can see.
+import calls
+import server/backend { After, Staff, Tx }
+import server/jobs { Queue }
+import ./account_mail
+import ./reminder_mail { Mails, Reminder }
+import ./state { is_active, State }
+
+// This returns `After`, since a transaction can't check the mail settings.
+export mutation remind(_: Staff, id: Text) -> After<OnePerson, ()> {
+  account_mail.check_can_send()
+  After(OnePerson { id })
+}
+
+data OnePerson { id: Text }
+
+OnePerson is backend.Change {
+  fn save(self, _: Staff, edit db: State, edit tx: Tx) {
+    check_something_to_rate(db)
+    if not is_active(tx.members, @id) {
+      fail calls.invalid("Only someone with an active account can be reminded.")
+    }
+
+    remind_once(edit db, edit tx, @id)
+  }
+}
+
+fn check_something_to_rate(db: State) {
+  if db.features.all().values().all(it => it.is_retired) {
+    fail calls.invalid("There's no feature to rate, so nobody was reminded.")
+  }
+}
+
+fn remind_once(edit db: State, edit tx: Tx, member_id: Str) {
+  if db.is_reminded(member_id) { return }
+  round = db.open_round()
+  db.reminders.put(member_id, round)
+  Mails {}.add(edit tx, member_id, Reminder { member_id, round })
+}

@@ -1,0 +1,162 @@
+import calls { Edit }
+import tasks
+import server/scenarios {
+  Checkpoint, TestClient, anonymous, checkpoint, kill, start, stored_rows, wait,
+}
+import ./club { Settings }
+import ./main { play }
+import ./people { id_of, invited }
+import ./features { retire }
+import ./responses { open_gym, respond, withdraw_response }
+import ./rounds { start_round }
+import ./results
+
+with scenarios
+
+// Meg and Max are managers. Di is only invited, and Ed is disabled. `since` is when Round 2 opened.
+pub data Gym {
+  meg: TestClient,
+  max: TestClient,
+  ann: TestClient,
+  bo: TestClient,
+  cy: TestClient,
+  since: Checkpoint,
+}
+
+// Ann and Bo responded in Round 1, and Round 2 has just started.
+pub fn second_round() -> Gym {
+  (meg, max) = (open_gym(), invited("max", :manager).0)
+  (ann, bo, cy) = (invited("ann").0, invited("bo").0, invited("cy").0)
+  meg.send(Server.people.set_disabled(invited("ed").1, true))
+  meg.send(Server.people.invite("di", "di@example.com", :member))
+  respond(ann, [("Showers", 1, 12), ("Parking", 3, 8)])
+  respond(bo, [("Music", 2, 20)])
+  wait(1m)
+  since = checkpoint()
+  start_round(meg)
+  Gym { meg, max, ann, bo, cy, since }
+}
+
+pub fn send_reminder(manager: TestClient, name: Str) {
+  manager.send(Server.reminders.remind(id_of(manager, name)))
+}
+
+// Waits for the mail that's on its way, and returns a name for each one, in alphabetical order.
+pub fn mailed(since: Checkpoint) -> List<Text> {
+  wait(1m)
+  since.outgoing_calls("MAIL")
+    .map(it => Text(it.text.strip_prefix("MAIL ")?.cut('@').0 else ""))
+    .sorted()
+}
+
+pub fn subjects(since: Checkpoint) -> List<Text> {
+  wait(1m)
+  since.outgoing_calls("MAIL").map(it => it.header("subject"))
+}
+
+// Those whom this manager is shown as reminded, in alphabetical order.
+pub fn reminded(manager: TestClient) -> List<Text> {
+  everyone = manager.send(Server.people.list())
+  everyone.filter(it => it.is_reminded).map(it => Text(it.email.cut('@').0)).sorted()
+}
+
+pub fn name_club(manager: TestClient, name: state.ClubName) {
+  seen = manager.send(Server.club.settings())
+  _ = manager.send(Server.club.update(Edit.of(seen, Settings { ..seen, name })))
+}
+
+test "a reminder mails one person, is remembered, and changes no response or result" {
+  play(() => {
+    Gym { meg, max, since, .. } = second_round()
+    (responses, results) = (stored_rows("responses"), meg.send(Server.results.all()))
+    send_reminder(meg, "ann")
+    expect subjects(since) == ["Our club: have your say in Round 2"]
+    mail = copy since.outgoing_calls("MAIL")[0]
+    expect mail.header("to") == "ann@example.com"
+    expect mail.body.lines() == [
+      "Please respond in Round 2, to tell Our club what to fix first:",
+      "",
+      "https://app.example/respond",
+    ]
+
+    kill()
+    start([])
+    expect reminded(meg) == ["ann"] and reminded(max) == ["ann"]
+    send_reminder(max, "ann")
+    expect mailed(since) == ["ann"]
+    expect stored_rows("responses") == responses and meg.send(Server.results.all()) == results
+  })
+}
+
+test "two managers who remind someone at once send one mail, even if she's then enabled again" {
+  play(() => {
+    Gym { meg, max, since, .. } = second_round()
+    (managers, cy_id) = ([meg, max], id_of(meg, "cy"))
+    replies = simulate(only: [], () => {
+      tasks.map_index(2, i => managers[i].post_call(Server.reminders.remind(cy_id)))
+    })
+
+    expect replies.all(it => it.status() == 200) and mailed(since) == ["cy"]
+    for is_disabled in [true, false] { meg.send(Server.people.set_disabled(cy_id, is_disabled)) }
+    expect reminded(meg) == ["cy"]
+    send_reminder(meg, "cy")
+    expect mailed(since) == ["cy"]
+  })
+}
+
+test "a new round sends no mail, and lets a manager remind again, under the club's new name" {
+  play(() => {
+    Gym { meg, ann, since, .. } = second_round()
+    send_reminder(meg, "ann")
+    expect mailed(since) == ["ann"]
+    respond(ann, [("Showers", 2, 20)])
+    name_club(meg, "Riverside Gym")
+    start_round(meg)
+    expect mailed(since) == ["ann"] and reminded(meg) == []
+    send_reminder(meg, "ann")
+    expect subjects(since)[1..] == ["Riverside Gym: have your say in Round 3"]
+    expect mailed(since) == ["ann", "ann"] and reminded(meg) == ["ann"]
+  })
+}
+
+test "only a response that counts in the open round spares someone, and they still look reminded" {
+  play(() => {
+    Gym { meg, bo, cy, since, .. } = second_round()
+    for member in [meg, bo, cy] { respond(member, [("Showers", 2, 20)]) }
+    withdraw_response(cy)
+    for name in ["meg", "max", "ann", "bo", "cy"] { send_reminder(meg, name) }
+    expect mailed(since) == ["ann", "cy", "max"]
+    expect reminded(meg) == ["ann", "bo", "cy", "max", "meg"]
+
+    withdraw_response(bo)
+    send_reminder(meg, "bo")
+    expect mailed(since) == ["ann", "cy", "max"]
+  })
+}
+
+test "only a manager can remind, and only an active account" {
+  play(() => {
+    Gym { meg, ann, since, .. } = second_round()
+    reminding = Server.reminders.remind(id_of(meg, "bo"))
+    expect ann.send(reminding) fails e and e.kind is :forbidden
+    expect anonymous().send(reminding) fails e and e.kind is :signed_out
+    for id in [id_of(meg, "di"), id_of(meg, "ed"), "no-such-account"] {
+      expect meg.send(Server.reminders.remind(id)) fails e
+        and e.message == "Only someone with an active account can be reminded."
+    }
+
+    expect mailed(since) == [] and stored_rows("reminders").is_empty()
+  })
+}
+
+test "reminding is refused once the last feature is retired" {
+  play(() => {
+    Gym { meg, since, .. } = second_round()
+    for name in ["Showers", "Parking", "Music"] { retire(meg, name) }
+    send_reminder(meg, "bo")
+    retire(meg, "Hours")
+    expect send_reminder(meg, "ann") fails e
+      and e.message == "There's no feature to rate, so nobody was reminded."
+    expect mailed(since) == ["bo"] and reminded(meg) == ["bo"]
+  })
+}
