@@ -1,7 +1,7 @@
 # Notes
 
 ## Open questions
-- Is a rare second copy of a reminder better than a lost one? If the server or the relay fails just as a mail is handed over, nobody can tell whether it went. For now it's sent again under the same Message-ID, which many mailboxes show only once.
+- Is a rare lost reminder better than a second copy? If the server or the relay fails just as a mail is handed over, nobody can tell whether it went. For now it isn't sent again, since nobody may be reminded twice, and the row still reads "Reminded".
 
 ## Rules that always hold
 Who may see and do what:

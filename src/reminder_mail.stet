@@ -2,10 +2,12 @@
 // restart or an outage of the relay.
 import error
 import json { Json }
+import logging
 import smtp
 import server/jobs
 import server/mail
 import server/members
+import server/rules
 import ./access
 import ./account_mail
 import ./mail_settings { Mailer }
@@ -28,26 +30,56 @@ pub fn send_queued() {
 
   // A manager can't ask a second time, so a mail is tried for as long as it's wanted.
   options = jobs.Options { give_up: :not_ever }
-  Mails {}.run_calls(database, :one_peer, job => send(mailer, site_url, job), options)
+  Mails {}.run_calls(database, :one_peer, job => send(mailer, site_url, job.value), options)
 }
 
 // If this fails, it's called again later.
-fn send(mailer: Mailer, site_url: Href, job: jobs.Job<Reminder>) {
-  if not is_wanted(database.state(), database.members(), job.value) { return }
-  message = compose(mailer.sender, site_url, job.value)
+fn send(mailer: Mailer, site_url: Href, reminder: Reminder) {
+  if not is_wanted(database.state(), database.members(), reminder) { return }
+  message = compose(mailer.sender, site_url, reminder)
 
-  // The relay may be slow, so this asks again before the last line. The key lets a mailbox hide a
-  // second copy, if an earlier try went through unconfirmed.
-  jobs.require_sent(mail.try_send_smtp_if(mailer.relay, job.idempotency_key, message, () => {
-    is_wanted(database.state(), database.members(), job.value)
-  }))
+  // The relay is sent the mail's last line only once that has been recorded. So a crash or a lost
+  // answer at that moment may lose the mail, but can't repeat it.
+  verdict = mail.try_send_smtp_if(mailer.relay, "", message, () => {
+    database.change(rules.no_caller(), (db, tx) => hand_over(edit db, tx.members, reminder))
+  })
+
+  if verdict is :done(_) { return }
+  if verdict is :outcome_unknown(e) {
+    logging.warn("a reminder may not have gone, and won't be sent again: {e}")
+    return
+  }
+
+  // The relay hasn't taken it, so it may be tried again.
+  if is_mailed(database.state(), reminder) {
+    database.change(rules.no_caller(), (db, _) => take_back(edit db, reminder))
+  }
+
+  jobs.require_sent(verdict)
+}
+
+fn is_mailed(db: State, reminder: Reminder) -> Bool {
+  db.mailed.get(reminder.member_id) == reminder.round
 }
 
 // A mail that outlived its round would come on top of the next round's.
 fn is_wanted(db: State, accounts: members.Members, reminder: Reminder) -> Bool {
   reminder.round == db.open_round()
+    and not is_mailed(db, reminder)
     and is_active(accounts, reminder.member_id)
     and not access.has_responded(db, reminder.member_id)
+}
+
+// Returns whether the mail may go. It asks afresh, since the relay may have been slow to answer.
+fn hand_over(edit db: State, accounts: members.Members, reminder: Reminder) -> Bool {
+  if not is_wanted(db, accounts, reminder) { return false }
+  db.mailed.put(reminder.member_id, reminder.round)
+  true
+}
+
+// A later round's mail may have been handed over meanwhile, and its record stays.
+fn take_back(edit db: State, reminder: Reminder) {
+  if is_mailed(db, reminder) { db.mailed.remove(reminder.member_id) }
 }
 
 fn compose(sender: smtp.Address, site_url: Href, reminder: Reminder) -> smtp.Mail {

@@ -120,6 +120,10 @@ pub type State {
 
   // By user id, the last round in which they were reminded, whether or not that sent them a mail.
   pub reminders: store.Table<Text, Int> = store.Table(),
+
+  // By user id, the last round in which the relay was handed their reminder. No query may read
+  // this, since it tells who hadn't responded.
+  pub mailed: store.Table<Text, Int> = store.Table(),
 }
 
 pub State is store.Tables
@@ -211,7 +215,7 @@ pub State is saved_state.Stored {
   // nothing is saved.
   fn rules(before: State, after: State, edit tx: saved_state.Tx) {
     // A new table won't compile until it's listed here. Give it a rule, or write `name: _`.
-    State { club, names, sponsors, features, responses, closed_rounds, reminders } = after
+    State { club, names, sponsors, features, responses, closed_rounds, reminders, mailed: _ } = after
     is_manager = tx.role >= Role.manager.rank()
 
     only_own_name = names.all_changes(before.names, (member_id, _, _) => member_id == tx.user_id)
