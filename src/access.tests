@@ -1,10 +1,11 @@
 import server/access_test { Customer }
-import server/scenarios { TestClient, anonymous }
+import server/scenarios { TestClient, anonymous, wait }
 import server/two_worlds
 import ./account { joined, signed_in }
 import ./features { feature_named, remove, rename, retire }
 import ./main { play }
-import ./people { invited }
+import ./people { id_of, invited }
+import ./reminders { reminded, send_reminder }
 import ./responses { Mark, open_gym, respond, saving }
 import ./rounds { start_round }
 
@@ -111,6 +112,32 @@ test "nobody else can tell who responded in a round, or whether they had before"
     }
 
     for outsider in [meg, cy] { respond(outsider, [("Showers", 1, 20)]) }
+  })
+}
+
+// Either Ann or Bo has responded, so only the other is mailed.
+test "reminding doesn't tell a manager who has responded" with scenarios {
+  set_time_limit(5m)
+  two_worlds.run(play, worlds => {
+    (meg, ann, bo, cy) = (open_gym(), joined("ann"), joined("bo"), invited("cy").0)
+    complaint = saving(ann, [("Showers", 1, 20)])
+    _ = worlds.secretly_either(
+      owner: ann,
+      outsiders: [meg, cy, anonymous()],
+      () => ann.post_call(complaint),
+      () => bo.post_call(complaint),
+    )
+
+    for _ in 0..2 {
+      send_reminder(meg, "ann")
+      wait(1m)
+      expect reminded(meg).has("ann")
+      meg.send(Server.reminders.remind_everyone())
+    }
+
+    // two_worlds doesn't find this call's argument by itself.
+    meg.send(Server.people.invite("di", "di@example.com", :member))
+    meg.send(Server.people.withdraw(id_of(meg, "di")))
   })
 }
 

@@ -26,6 +26,22 @@ OnePerson is backend.Change {
   }
 }
 
+export mutation remind_everyone(_: Staff) -> After<Everyone, ()> {
+  account_mail.check_can_send()
+  After(Everyone {})
+}
+
+data Everyone {}
+
+Everyone is backend.Change {
+  fn save(self, _: Staff, edit db: State, edit tx: Tx) {
+    check_something_to_rate(db)
+    for id in tx.members.list().items.map(member => member.id) {
+      if is_active(tx.members, id) { remind_once(edit db, edit tx, id) }
+    }
+  }
+}
+
 fn check_something_to_rate(db: State) {
   if db.features.all().values().all(it => it.is_retired) {
     fail calls.invalid("There's no feature to rate, so nobody was reminded.")

@@ -1,10 +1,11 @@
 import calls { Edit }
 import tasks
 import server/scenarios {
-  Checkpoint, TestClient, anonymous, checkpoint, kill, start, stored_rows, wait,
+  Checkpoint, TestClient, anonymous, checkpoint, kill, set_peer, start, stored_rows, wait,
 }
+import ./account { signed_in }
 import ./club { Settings }
-import ./main { play }
+import ./main { play, play_in }
 import ./people { id_of, invited }
 import ./features { retire }
 import ./responses { open_gym, respond, withdraw_response }
@@ -137,7 +138,7 @@ test "only a response that counts in the open round spares someone, and they sti
 test "only a manager can remind, and only an active account" {
   play(() => {
     Gym { meg, ann, since, .. } = second_round()
-    reminding = Server.reminders.remind(id_of(meg, "bo"))
+    reminding = each(Server.reminders.remind(id_of(meg, "bo")), Server.reminders.remind_everyone())
     expect ann.send(reminding) fails e and e.kind is :forbidden
     expect anonymous().send(reminding) fails e and e.kind is :signed_out
     for id in [id_of(meg, "di"), id_of(meg, "ed"), "no-such-account"] {
@@ -155,8 +156,76 @@ test "reminding is refused once the last feature is retired" {
     for name in ["Showers", "Parking", "Music"] { retire(meg, name) }
     send_reminder(meg, "bo")
     retire(meg, "Hours")
-    expect send_reminder(meg, "ann") fails e
-      and e.message == "There's no feature to rate, so nobody was reminded."
+    for call in [Server.reminders.remind(id_of(meg, "ann")), Server.reminders.remind_everyone()] {
+      expect meg.send(call) fails e
+        and e.message == "There's no feature to rate, so nobody was reminded."
+    }
+
     expect mailed(since) == ["bo"] and reminded(meg) == ["bo"]
+  })
+}
+
+test "reminding is refused on a site that can't send mail" {
+  play(() => {
+    Gym { meg, since, .. } = second_round()
+    start([each("SMTP=", "MAIL_FROM=", "SITE_URL=")])
+    for call in [Server.reminders.remind(id_of(meg, "ann")), Server.reminders.remind_everyone()] {
+      expect meg.send(call) fails e and e.message == "This site can't send email yet."
+    }
+
+    expect mailed(since) == [] and reminded(meg) == []
+  })
+}
+
+test "reminding everyone mails each active person once, whoever else is reminding them" {
+  play(() => {
+    Gym { meg, max, bo, since, .. } = second_round()
+    respond(bo, [("Showers", 2, 20)])
+    (responses, results) = (stored_rows("responses"), meg.send(Server.results.all()))
+    everyone = Server.reminders.remind_everyone()
+    asks = [(meg, everyone), (max, everyone), (max, Server.reminders.remind(id_of(max, "cy")))]
+    replies = simulate(only: [], () => tasks.map_index(3, i => asks[i].0.post_call(asks[i].1)))
+
+    expect replies.all(it => it.status() == 200)
+    expect mailed(since) == ["ann", "cy", "max", "meg"]
+    expect reminded(meg) == ["ann", "bo", "cy", "max", "meg"]
+    expect stored_rows("responses") == responses and meg.send(Server.results.all()) == results
+  })
+}
+
+test "a club of 200 is sent 200 mails, each with one address, even after an outage" {
+  set_time_limit(3m)
+  play(() => {
+    _ = open_gym()
+    var names: List<Text> = ["meg"]
+    for i in 1..200 {
+      names.push("member{i}")
+      _ = invited(names[i])
+    }
+
+    (meg, since) = (signed_in("meg"), checkpoint())
+    has_outage = each(false, true)
+    if has_outage { set_peer("smtp", :down) }
+    meg.send(Server.reminders.remind_everyone())
+    if has_outage {
+      wait(1h)
+      set_peer("smtp", :ok)
+      wait(15m)
+    }
+
+    expect mailed(since) == names.sorted()
+    expect since.outgoing_calls("MAIL").map(it => it.header("to")).sorted()
+      == names.map(it => Text("{it}@example.com")).sorted()
+  })
+}
+
+test "a club that was saved before there were reminders can send them" {
+  play_in(:before_rounds, () => {
+    (meg, since) = (signed_in("meg"), checkpoint())
+    start_round(meg)
+    respond(signed_in("bo"), [("Showers", 2, 20)])
+    expect reminded(meg) == []
+    meg.send(Server.reminders.remind_everyone())
+    expect mailed(since) == ["ann", "cy", "meg"]
   })
 }
