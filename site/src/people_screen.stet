@@ -5,7 +5,9 @@ import icons { Icon }
 import extra/data_table
 import widgets/dialog
 import widgets/menus
+import widgets/toasts
 import ../../src/people { Person }
+import ../../src/reminders
 import ../../src/roles { Role }
 import ./layout { Field, Shell }
 
@@ -25,11 +27,22 @@ view PeopleScreen() at "/people" in Shell {
     data_table.column("person.email", "Email"),
     data_table.column("person.role", "Role"),
     data_table.column("status", "Status"),
+    data_table.column("reminder", "Reminder", searchable: false, has_data: false),
     data_table.actions_column("Actions"),
   ]
   live table =
     data_table.table(@lines, line => line.person.id, @columns, default_sort: "person.name")
   var is_inviting = false
+
+  action remind_everyone() {
+    skip if running
+
+    detail = "Every active person gets a mail that asks them to respond, unless they've already responded or been reminded in this round. You won't be shown who has responded."
+    if await dialog.confirm("Remind everyone?", detail, accept: "Send reminders") {
+      await Server.reminders.remind_everyone()
+      toasts.show("Everyone has been reminded.", kind: :success)
+    }
+  }
 
   <title>"People"</title>
   <header>
@@ -38,8 +51,14 @@ view PeopleScreen() at "/people" in Shell {
       <p>
         "Disabling an account stops that person signing in. Their response still counts in its round."
       </p>
+      <p>
+        "Reminding someone who has responded in this round sends no mail. Their row still reads “Reminded”, so that it doesn't give them away."
+      </p>
     </hgroup>
-    <button class="primary" on.click={@is_inviting = true}>"Invite someone"</button>
+    <div class="row">
+      <button on.click={remind_everyone()}>"Remind everyone"</button>
+      <button class="primary" on.click={@is_inviting = true}>"Invite someone"</button>
+    </div>
   </header>
   <div class="stack">
     <data_table.Search table={@table}/>
@@ -49,6 +68,7 @@ view PeopleScreen() at "/people" in Shell {
           "status" => <span class="status" class.success={line.status == "Active"}>
             {line.status}
           </span>
+          "reminder" => if line.status == "Active" or line.person.is_reminded { <Reminder person={line.person}/> }
           "actions" => if line.person.may_change { <PersonMenu person={line.person}/> }
           else => "{@table.cell_text(line, field)}"
         }
@@ -57,6 +77,23 @@ view PeopleScreen() at "/people" in Shell {
     <data_table.Footer table={@table}/>
   </div>
   if @is_inviting { <InviteDialog on.close={@is_inviting = false}/> }
+}
+
+view Reminder(person: Person) {
+  // This takes the focus when its button goes.
+  <span tabindex="-1">
+    if person.is_reminded {
+      <span class="muted">"Reminded"</span>
+    } else {
+      <button
+        class="small"
+        aria-label="Remind {person.email}"
+        on.click={await Server.reminders.remind(person.id)}
+      >
+        "Remind"
+      </button>
+    }
+  </span>
 }
 
 view PersonMenu(person: Person) {
