@@ -1,11 +1,13 @@
 // Runs generated actions on the real server and on a plain model of SPEC.md and NOTES.md, and
 // compares what everyone sees after each one. The model calls none of the server's code.
 import calls { Edit, Seen }
-import server/scenarios { TestClient, kill, start }
+import server/scenarios { TestClient, checkpoint, kill, start }
 import ../share/scale { Points, Rating }
 import ./account { joined, signed_in }
 import ./features { Wording, add_feature, feature_named }
 import ./main { play }
+import ./people { id_of }
+import ./reminders { mailed, reminded }
 import ./results { Results, RoundFigures }
 import ./rounds
 import ./sheet { Line, Sheet }
@@ -26,6 +28,7 @@ type Action =
   | toggle_retired(Pick)
   | move_last(Pick)
   | start_round
+  | remind(Member?)  // None is everyone.
   | restart
 
 type Actions = List<Action> where it.size <= 16
@@ -43,6 +46,7 @@ data Model {
   said: List<Said> = [],
   counted: List<Member> = [],
   closed: List<Round> = [],
+  reminded: List<Member> = [],
 }
 
 test "the server agrees with a plain model" (
@@ -69,6 +73,7 @@ test "the server agrees with a plain model" (
     for step, action in opening + later {
       model.take_step(clients, action, new_name: "Court {step}")
       for member in Member.all { model.compare(member, clients[Int(member)]) }
+      expect reminded(clients[Int(Member.meg)]) == names(model.reminded)
     }
 
     model.compare_past(clients[Int(Member.ann)])
@@ -95,6 +100,7 @@ fn Model.take_step(edit self, clients: [TestClient], action: Action, new_name: T
       saved_at = client.send(Server.responses.mine()).saved_at else Moment.epoch()
       client.send(Server.responses.withdraw(Seen.of(saved_at)))
       @said.retain(it => it.member != member)
+      @counted.retain(it => it != member)
     }
     :add => @listed.push(Listed { id: add_feature(meg, new_name), name: new_name })
     :rename(pick) => {
@@ -138,8 +144,10 @@ fn Model.take_step(edit self, clients: [TestClient], action: Action, new_name: T
         meg.send(starting)
         @closed.push(open)
         @counted.clear()
+        @reminded.clear()
       }
     }
+    :remind(whom) => @remind(meg, whom)
     :restart => {
       kill()
       start([])
@@ -163,6 +171,28 @@ fn Model.save(edit self, member: Member, client: TestClient, split: Split) {
   @counted.push(member)
   @said.retain(it => it.member != member)
   for (it, rating, points) in marks { @said.push(Said { member, id: it.id, rating, points }) }
+}
+
+fn names(members: [Member]) -> List<Text> { members.map(it => Text(it.name)).sorted() }
+
+fn Model.remind(edit self, meg: TestClient, whom: Member?) {
+  since = checkpoint()
+  reminding = if whom is some(member) {
+    Server.reminders.remind(id_of(meg, member.name))
+  } else {
+    Server.reminders.remind_everyone()
+  }
+
+  if @listed.all(it => it.is_retired) {
+    expect meg.send(reminding) fails e and e.message.contains("no feature to rate")
+    expect mailed(since) == []
+    return
+  }
+
+  meg.send(reminding)
+  newly = Member.all.filter(it => (whom is none or whom == it) and not @reminded.has(it))
+  expect mailed(since) == names(newly.filter(it => not @counted.has(it)))
+  @reminded.append(newly)
 }
 
 fn Round.score(self, id: Str) -> Int {
