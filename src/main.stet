@@ -16,6 +16,7 @@ import server/saved_state
 import ./access
 import ./people
 import ./reminder_mail
+import ./reminders
 import ./results
 import ./rounds
 import ./routes
@@ -31,6 +32,9 @@ claim never uses private_rows.read_as except [
 
 // Only the task that mails reminders can ask who has responded, and it replies to nobody.
 claim never uses access.has_responded except [reminder_mail.send_queued]
+
+// So a reminder is queued only by the change that first records it in a round.
+claim never uses reminder_mail.queue except [reminders.remind_once]
 
 // Only these can add up the responses, and each needs a signed-in caller.
 claim never uses access.totals except [results.all, results.one, rounds.start_next]

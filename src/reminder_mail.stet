@@ -4,6 +4,7 @@ import error
 import json { Json }
 import logging
 import smtp
+import server/backend { Tx }
 import server/jobs
 import server/mail
 import server/members
@@ -13,15 +14,19 @@ import ./account_mail
 import ./mail_settings { Mailer }
 import ./state { database, is_active, State }
 
-pub data Reminder { member_id: Text, round: Int }
+data Reminder { member_id: Text, round: Int }
 
-pub Reminder is Json { is_saved = true }
+Reminder is Json { is_saved = true }
 
-pub data Mails {}
+data Mails {}
 
-pub Mails is jobs.Queue {
+Mails is jobs.Queue {
   name = "reminders"
   Value = Reminder
+}
+
+pub fn queue(edit tx: Tx, member_id: Str, round: Int) {
+  Mails {}.add(edit tx, member_id, Reminder { member_id, round })
 }
 
 // Runs until the server stops. `account_mail.send_links` logs what's wrong with the settings.
@@ -72,6 +77,14 @@ fn is_wanted(db: State, accounts: members.Members, reminder: Reminder) -> Bool {
 
 // Returns whether the mail may go. It asks afresh, since the relay may have been slow to answer.
 fn hand_over(edit db: State, accounts: members.Members, reminder: Reminder) -> Bool {
+  spec id = reminder.member_id
+  spec round = reminder.round
+  spec is_pestering = (old db).mailed.row(id) == round or access.has_responded(old db, id)
+  claim result == (round == (old db).open_round() and is_active(accounts, id) and not is_pestering)
+  claim if result { db.mailed.row(id) == round }
+  claim db.mailed.differs_only_at((old db).mailed, id)
+  claim identical(db, State { ..old db, mailed: db.mailed })
+
   if not is_wanted(db, accounts, reminder) { return false }
   db.mailed.put(reminder.member_id, reminder.round)
   true
@@ -79,6 +92,13 @@ fn hand_over(edit db: State, accounts: members.Members, reminder: Reminder) -> B
 
 // A later round's mail may have been handed over meanwhile, and its record stays.
 fn take_back(edit db: State, reminder: Reminder) {
+  claim every id: Text {
+    db.mailed.row(id) == (old db).mailed.row(id)
+      or (id == reminder.member_id and (old db).mailed.row(id) == reminder.round)
+  }
+
+  claim identical(db, State { ..old db, mailed: db.mailed })
+
   if is_mailed(db, reminder) { db.mailed.remove(reminder.member_id) }
 }
 

@@ -2,9 +2,8 @@
 // can give it away. reminder_mail.stet spares those people later, where no manager can see.
 import calls
 import server/backend { After, Staff, Tx }
-import server/jobs { Queue }
 import ./account_mail
-import ./reminder_mail { Mails, Reminder }
+import ./reminder_mail
 import ./state { is_active, State }
 
 // This returns `After`, since a transaction can't check the mail settings.
@@ -17,6 +16,11 @@ data OnePerson { id: Text }
 
 OnePerson is backend.Change {
   fn save(self, _: Staff, edit db: State, edit tx: Tx) {
+    claim succeeds == (has_something_to_rate(old db) and is_active((old tx).members, @id))
+    claim if succeeds { db.is_reminded(@id) }
+    claim db.reminders.differs_only_at((old db).reminders, @id)
+    claim changes_only_reminders(old db, db)
+
     check_something_to_rate(db)
     if not is_active(tx.members, @id) {
       fail calls.invalid("Only someone with an active account can be reminded.")
@@ -35,11 +39,23 @@ data Everyone {}
 
 Everyone is backend.Change {
   fn save(self, _: Staff, edit db: State, edit tx: Tx) {
+    claim succeeds == has_something_to_rate(old db)
+    claim changes_only_reminders(old db, db)
+
     check_something_to_rate(db)
     for id in tx.members.list().items.map(member => member.id) {
       if is_active(tx.members, id) { remind_once(edit db, edit tx, id) }
     }
   }
+}
+
+spec fn has_something_to_rate(db: State) -> Bool {
+  any id: Text { db.features.row(id)?.is_retired == false }
+}
+
+// So it changes no response, and nothing that the results are worked out from.
+spec fn changes_only_reminders(before: State, after: State) -> Bool {
+  identical(after, State { ..before, reminders: after.reminders })
 }
 
 fn check_something_to_rate(db: State) {
@@ -49,8 +65,11 @@ fn check_something_to_rate(db: State) {
 }
 
 fn remind_once(edit db: State, edit tx: Tx, member_id: Str) {
+  claim if (old db).is_reminded(member_id) { reminder_mail.queue never called }
+  claim db.is_reminded(member_id)
+
   if db.is_reminded(member_id) { return }
   round = db.open_round()
   db.reminders.put(member_id, round)
-  Mails {}.add(edit tx, member_id, Reminder { member_id, round })
+  reminder_mail.queue(edit tx, member_id, round)
 }

@@ -90,6 +90,8 @@ pub RoundIndexes is store.Indexes<Int, ClosedRound> {
 pub type Sponsor = manager(id: Text) | every_manager
 
 pub fn is_active(accounts: members.Members, id: Str) -> Bool {
+  claim result == (accounts.get(id)?.invited == false and accounts.get(id)?.disabled == false)
+
   accounts.get(id) is some(member) and not member.invited and not member.disabled
 }
 
@@ -131,6 +133,8 @@ pub State is store.Tables
 pub fn State.open_round(self) -> Int { @closed_rounds.size() + 1 }
 
 pub fn State.is_reminded(self, member_id: Str) -> Bool {
+  claim result == (@reminders.row(member_id) == @open_round())
+
   @reminders.get(member_id) == @open_round()
 }
 

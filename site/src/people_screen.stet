@@ -68,7 +68,9 @@ view PeopleScreen() at "/people" in Shell {
           "status" => <span class="status" class.success={line.status == "Active"}>
             {line.status}
           </span>
-          "reminder" => if line.status == "Active" or line.person.is_reminded { <Reminder person={line.person}/> }
+          "reminder" => if line.status == "Active" or line.person.is_reminded {
+            <Reminder person={line.person}/>
+          }
           "actions" => if line.person.may_change { <PersonMenu person={line.person}/> }
           else => "{@table.cell_text(line, field)}"
         }
