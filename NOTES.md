@@ -65,7 +65,7 @@ The rest:
 - A response from an earlier round fills in its member's form, and the front page asks them to respond again. Saving it counts, even unchanged. Until then, a feature's page doesn't show their own part.
 - If the round changes while a form is open, its first Save is stopped and says why, even if nothing was typed. What was typed stays.
 - Withdrawing erases the saved response, whichever round it's from, and blanks the form, unsaved typing included.
-- A reminder's mail is decided as it's about to go, which may be after an outage. It has the club's name at that moment. It's dropped for good if its person has responded or is disabled by then, or if its round has closed. Until then it's tried again, even if the relay refuses it.
+- A reminder's mail is decided as it's about to go, which may be after an outage. It has the club's name at that moment. It's dropped for good if a try finds that its person has responded or is disabled, or that its round has closed. Until then it's tried again, even if the relay refuses it or the last feature is retired.
 - Someone who was spared a mail has still had that round's reminder, even if they then withdraw their response.
 - A row that reads "Reminded" goes on doing so while its account is disabled.
 - A score per response is written to one decimal, with halves rounded up. It's compared, as written, with the round just before, if the feature was rated and not retired when that closed. A closed round's list keeps its comparisons.

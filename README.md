@@ -15,6 +15,15 @@ Exactly one round is open, and the live figures count only the responses that we
 - Members are asked to respond again. Their form has their last answers, which count only once they save it. So people who have left drop out.
 - Turnout varies, so each rated feature shows its score per response, against the round before: "15.0 per response, down from 31.0". Lower is better. A feature's own page has its history.
 
+## Reminders
+Starting a round sends no mail. On the People screen, a manager can choose "Remind" in any active person's row, or "Remind everyone", which covers the whole club whatever the table shows. Each person gets a mail of their own, such as "Our club: have your say in Round 2". It links to the response form, and they sign in as usual.
+
+- Nobody is reminded twice in a round. Their row reads "Reminded", for every manager, until the next one starts.
+- Someone who has responded in the open round gets no mail. Their row reads "Reminded" all the same, since managers aren't shown who has responded.
+- Reminding is refused if the site isn't set up to send mail, or there's no current feature to rate.
+- If the relay is down, the mail waits for it, even through a restart. It's dropped if its person responds or is disabled meanwhile, or if the round closes.
+- If the server or the relay fails just as a mail is handed over, it isn't sent again. So a reminder may rarely be lost, rather than come twice.
+
 ## What a manager should know
 - **A round with one response shows that whole response,** though not whose it is. Once the round has closed it stays on show, even if that member withdraws. So wait for more before you start another.
 - A feature that has ratings in a closed round can never be renamed or deleted, only retired.
@@ -23,6 +32,7 @@ Exactly one round is open, and the live figures count only the responses that we
 - Each account has one response, including yours. The app can't tell who is behind an address, so someone with several addresses has several says. Making the club invitation only leaves that up to the managers.
 - A disabled member's response keeps counting until its round closes, and they can't sign in to change or withdraw it.
 - Only people who have signed in see the totals, but those change with each save. Someone who watches them could work out what a member said, so don't promise secrecy.
+- Whoever can read the relay's log or the sender's mailbox can see who was mailed a reminder, and so work out who had responded.
 - When you disable or demote a manager, each invitation that they last gave the role of manager becomes an invitation to be a member. Someone who has already accepted stays a manager, so look over the People screen.
 - Go by the score for what to fix first. A label only names a quarter of the chart, by the plain average, so a Real problem can score 0, and a Minor gripe can top the list.
 
@@ -33,6 +43,7 @@ Exactly one round is open, and the live figures count only the responses that we
 - A feature that's rated in a saved response or a closed round can't be renamed or deleted. A new response rates only features that are listed and not retired. So no change leaves an answer without its feature.
 - Only a manager can close a round, and only the open one. It's saved with exactly the results that it had at that moment, and is never changed or removed afterwards.
 - A response is saved only in the open round, and starting a round changes no response.
+- Only a manager can record someone as reminded, only if their account is active, and only for the open round. That record isn't removed or changed until a later round.
 
 **Proved of responses** (src/responses.stet, src/sheet.stet and src/response.stet):
 - Every response spends exactly twenty points, has ratings from 1 to 5, and rates nothing twice.
@@ -51,6 +62,12 @@ Exactly one round is open, and the live figures count only the responses that we
 
 **Proved of a manager's work** (src/features.stet and src/rounds.stet): from an up-to-date screen, any feature can be retired or brought back, and any unrated one deleted. Retiring one or posting news changes no response. Starting a round works exactly when the one that was meant is open and has a response. It changes no feature, and the next round opens with no responses. A closed round's page is sent the results that were saved.
 
+**Proved of reminders** (src/reminders.stet and src/reminder_mail.stet):
+- Once the mail settings have passed, reminding one person works exactly when their account is active and there's a current feature. They then count as reminded, and it does that to nobody else.
+- Reminding one person or everyone changes no response, and nothing that the results come from.
+- No mail is queued for someone who already counts as reminded in the open round.
+- The last check before a mail goes passes exactly when its round is open, the account is active, they have no response in that round, and no mail to them is on record for it. Passing puts one on record. That the sender obeys this check, and takes the record back only if the relay didn't take the mail, is only tested.
+
 **Proved of the page** (site/src/per_response.stet): a score per response is worked out to the nearest tenth, with halves rounded up. Writing and comparing it are only tested.
 
 **Where the proofs stop:**
@@ -63,8 +80,9 @@ Exactly one round is open, and the live figures count only the responses that we
 
 **Only tested:**
 - Saving through lost replies, races and crashes, and starting a round through races and crashes. src/routes.tests also compares the whole server with a plain model, on generated actions.
+- That "Remind everyone" reaches every active person, what a reminder says and who it's addressed to, refusing without mail settings, and sending through races, outages and crashes.
 - The list of rounds, a feature's page in a closed round, its history, and which earlier score it's compared with. Also that responses from before there were rounds open in Round 1.
-- No reply or refusal says who responded in any round, who said what, or which ratings go together, beyond what the totals show. Visitors see no results. The compiler limits which functions can open a saved response, and which exports can add them up. Responses aren't anonymous to whoever runs the server.
+- No reply or refusal says who responded in any round, who said what, or which ratings go together, beyond what the totals show. That includes reminding. Visitors see no results. The compiler limits which functions can open a saved response, which exports can add them up, and which task can ask who has responded. Responses aren't anonymous to whoever runs the server.
 - Adding, rewording and ordering features, and what news is saved. The form and tied features follow the manager's order.
 - That a removed manager's invitations lose their role. src/invitations.tests compares the roles with a plain model, and opens clubs that the release before saved.
 - The rest of accounts and invitations, and closing the club to newcomers. The compiler refuses the library's calls for setting someone else's password or address.
