@@ -76,7 +76,7 @@ test "only the removed manager's invitations lose their role, and every link wor
     office = meg.open_tab("/people")
     office.click("Change bo@example.com")
     office.click(if removal is :disable { "Disable" } else { "Make member" })
-    expect office.texts(css("tbody td")).chunks(5).map(row => row[..4].join(" "))[2..] == [
+    expect office.texts(css("tbody td")).chunks(6).map(row => row[..4].join(" "))[2..] == [
       "xi xi@example.com Member Invited",
       "yo yo@example.com Member Invited",
       "zo zo@example.com Manager Invited",
