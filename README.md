@@ -43,13 +43,13 @@ Starting a round sends no mail. On the People screen, a manager can choose "Remi
 - A feature that's rated in a saved response or a closed round can't be renamed or deleted. A new response rates only features that are listed and not retired. So no change leaves an answer without its feature.
 - Only a manager can close a round, and only the open one. It's saved with exactly the results that it had at that moment, and is never changed or removed afterwards.
 - A response is saved only in the open round, and starting a round changes no response.
-- Only a manager can record someone as reminded, only if their account is active, and only for the open round. That record isn't removed or changed until a later round.
+- Only a manager can mark someone as reminded, and only if their account is active. The mark is for the open round, and stays until that closes.
 
 **Proved of responses** (src/responses.stet, src/sheet.stet and src/response.stet):
 - Every response spends exactly twenty points, has ratings from 1 to 5, and rates nothing twice.
-- A save from an up-to-date form is accepted exactly when it's meant for the open round, spends twenty points, all on rated features, rates nothing twice, and rates only current features under their present names.
+- A save from an up-to-date form is accepted exactly when it follows the rules. It has to be for the open round, and spend twenty points, all on features that it rates. Each of those has to be current, rated once, and under its present name.
 - What's then stored is just the ratings and points that were sent, so nothing of the old response is left.
-- Withdrawing removes your response, and is refused only if its time of saving isn't the one that you saw.
+- Withdrawing removes your response. It's refused only if you've saved again since your page showed it.
 - Your form is sent just the current features, under their names, with your own saved answers and when and in which round you saved them. It's also sent each retired feature that you rated.
 
 **Proved of the live results,** from the saved rows to what the server returns (src/results.stet, src/tally.stet and src/ranking.stet):
@@ -60,23 +60,27 @@ Starting a round sends no mail. On the People screen, a manager can choose "Remi
 - One response adds from 0 to 80 to a score. A feature with no points scores 0 however many complain, and a minor gripe always has fewer points than a real problem.
 - A feature's figures are the same whichever member gave which response.
 
-**Proved of a manager's work** (src/features.stet and src/rounds.stet): from an up-to-date screen, any feature can be retired or brought back, and any unrated one deleted. Retiring one or posting news changes no response. Starting a round works exactly when the one that was meant is open and has a response. It changes no feature, and the next round opens with no responses. A closed round's page is sent the results that were saved.
+**Proved of a manager's work** (src/features.stet and src/rounds.stet):
+- The server lets a manager retire or bring back any feature, and delete any unrated one, unless it has changed since they saw it. The Features screen offers "Retire" only once a feature has a rating.
+- Retiring a feature or posting news changes no response.
+- Starting a round works exactly when the one to be closed is still open and has a response. It changes no feature, and the next round opens with no responses.
+- A closed round's page is sent the results that were saved.
 
 **Proved of reminders** (src/reminders.stet and src/reminder_mail.stet):
-- Once the mail settings have passed, reminding one person works exactly when their account is active and there's a current feature. They then count as reminded, and it does that to nobody else.
-- Reminding one person or everyone changes no response, and nothing that the results come from.
-- No mail is queued for someone who already counts as reminded in the open round.
-- The last check before a mail goes passes exactly when its round is open, the account is active, they have no response in that round, and no mail to them is on record for it. Passing puts one on record. That the sender obeys this check, and takes the record back only if the relay didn't take the mail, is only tested.
+- On a site that can send mail, "Remind" is accepted exactly when the account is active and there's a feature to rate. It marks that person as reminded, and nobody else. That a mail then goes is only tested.
+- Reminding one person or everyone changes no response and no result.
+- Reminding someone again in the same round queues no mail.
+- A check just before sending refuses a mail if its round has closed, or if its person isn't active, or has responded or been mailed in that round. It passes any other, and notes it as mailed. That the sender obeys this check, and clears the note only if the relay didn't take the mail, is only tested.
 
-**Proved of the page** (site/src/per_response.stet): a score per response is worked out to the nearest tenth, with halves rounded up. Writing and comparing it are only tested.
+**Proved of the page** (site/src/per_response.stet): a score per response is rounded to the nearest tenth, with halves rounded up. Choosing the figures to divide, and writing and comparing the answer, are only tested.
 
 **Where the proofs stop:**
-- They trust Stet's store, its sign-in to say who is calling, and its `Edit` to hand over what was sent and to spot a form that's out of date.
-- They cover the server's functions, for calls that return. They don't cover the network, the page, or a panic, as when a sum overflows. Only the check that a form counts is proved never to panic.
+- They trust Stet to store the data, to say who is calling, to hand over what a form sent, and to spot a form that's out of date.
+- They cover the server's functions, for calls that return. They don't cover the network, what the page shows or sends, or a call that crashes, as when a sum overflows. Only the check that a response counts is proved never to crash.
 - They're about accounts and saved rows. They don't stop one person having several accounts, or a manager swaying the list by retiring features or choosing who may sign in.
 - The rules on changes say nothing of rows that another release saved, or that an upgrade converts.
 
-**Checked at run time:** a response that's loaded spends twenty points and rates nothing twice. Ratings, points and any text that's saved are within their limits. No two features have the same name. No change is saved that makes an invitee a manager without recording who did it, or that leaves such a record naming someone who is no longer an active manager.
+**Checked at run time:** a response that's loaded spends twenty points and rates nothing twice. Ratings, points and any text that's saved are within their limits. No two features have the same name. Whoever makes an invitee a manager is recorded, and that record always names someone who is still an active manager.
 
 **Only tested:**
 - Saving through lost replies, races and crashes, and starting a round through races and crashes. src/routes.tests also compares the whole server with a plain model, on generated actions.
@@ -87,7 +91,8 @@ Starting a round sends no mail. On the People screen, a manager can choose "Remi
 - That a removed manager's invitations lose their role. src/invitations.tests compares the roles with a plain model, and opens clubs that the release before saved.
 - The rest of accounts and invitations, and closing the club to newcomers. The compiler refuses the library's calls for setting someone else's password or address.
 - That a save stays cheap while a crowd watches the results, and after fifty rounds (test/crowd.mjs).
-- Everything else on the page. That includes the averages, which it works out from the proved totals, and that one reads 3.5 or more just when its feature is liked. It also includes the chart, the purse, fitting a phone, the warning before a save drops a rating, stopping a Save once when the round changes, and asking members to look or respond again.
+- Stopping a Save once if the features or the round change while the form is open. If the page is reloaded in between, that Save isn't stopped (REVIEWS.md).
+- Everything else on the page. That includes the averages, which it works out from the proved totals, and that one reads 3.5 or more just when its feature is liked. It also includes the chart, the purse, fitting a phone, the warning before a save drops a rating, and asking members to look or respond again.
 
 ## Stet's parts
 The page uses the starter's look, data_table, sortable, icons, dialog, menus, toasts and tooltips. The repair list and the response form aren't data tables, since neither should be sorted or paged: one is a ranking, and the other a form. The rounds are a plain list of links, as the retired features are. Stet has no chart, so that's plain SVG.
