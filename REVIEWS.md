@@ -1,5 +1,60 @@
 # Reviews
 
+## 2027-01-08, second review (cb6b4d6)
+Three bugs, all on the page. Two report success for something that wasn't done, and the third is a misplaced name on the chart. I found no wrong score, and no way to reach what isn't yours. The code hasn't changed since the review below, so its two bugs still stand.
+
+### What I tried
+- **Outages that outlast the page's retries,** and then the same action again: saving, reminding, inviting and disabling. Also a tab that's closed during a save, and reopened up to twenty days later.
+- **Accounts:** inviting an address that's taken, inviting again, and invitations that have expired or been disabled. Also a session that ends on a half-filled form, a manager demoted on the People screen, Back after signing out, and restarts with other ADMIN_EMAILs.
+- **A manager's forms,** while someone else rates, renames, deletes or posts news. Also withdrawing from another tab, and a feature that's retired and brought back under an open form.
+- **The built server in Chromium:** the chart for 50 members and 16 features, at two widths, and a form of 403 features.
+- **An upgrade** from the release before rounds, with a form open and an invitation waiting. Going back was refused whenever it would have lost something.
+- **Whether a manager can tell who responded** from a reminder's reply or the live updates that follow. I couldn't.
+- **Not tried:** out/backup and the Dockerfile, since `stet deploy docker` needs a tool that wasn't installed.
+
+To see a bug, give its lines to `stet eval src/main.stet`.
+
+### Bugs
+**1. After an outage, "Everyone has been reminded." is shown when nobody was.**
+- Input: Meg confirms "Remind everyone" in Round 1. It reaches the server, but her connection drops for 40 seconds before the reply comes. Once it's back, every row reads "Reminded". Without reloading, she starts Round 2 and confirms "Remind everyone" again.
+- Right answer: everyone is reminded for Round 2, as the ticket's case 4 and README.md have it.
+- What it did: no mail went, and every row still offered "Remind". The page said "Everyone has been reminded.", beside "That was the same as your earlier try, so it's been saved only once." It was the same five hours later, and I also saw it in Chromium with the built server. Pressing once more, or reloading first, works.
+- Within one round, the same thing skips someone who has joined since. After such an outage, one row's "Remind" in the next round also does nothing, and nor does inviting the same person again after withdrawing their invitation. Those show only the "earlier try" notice.
+
+This should print `(true, ["ann", "bo", "cy", "meg"])`, and prints `(true, [])`.
+
+    m = first_round(); t = m.meg.open_tab("/people"); t.click("Remind everyone")
+      t.set_network(:lost_reply(1)); t.click("Send reminders"); t.set_network(:offline); wait(40s); t.set_network(:ok); wait(1m)
+        start_round(m.meg); wait(5s); t.click("Remind everyone"); t.click("Send reminders"); (t.is_visible("Everyone has been reminded."), reminded(m.meg))
+
+**2. "Your response is counted." is shown for a response that wasn't saved.** This needs a rarer fault.
+- Input: Di saves Sauna 1 with 20 points. It's stored, but for 45 seconds the reply to each of her writes is lost, and the page says "This may or may not have been saved." She withdraws it, enters the same answer again, and saves.
+- Right answer: it's saved, since it follows every rule and the page says that it counts.
+- What it did: it went to the results with "Thank you. Your response is counted." and the same "earlier try" notice. She had no response. A different answer is saved properly, and so is the same one after a plain spell offline.
+
+This should print `(true, [("Sauna", 1, 20)])`, and prints `(true, [])`.
+
+    m = first_round(); di = joined("di"); t = di.open_tab("/respond"); fill_in(t, [("Sauna", 1, 20)])
+      t.set_network(:lost_reply(1000)); t.click("Save response"); wait(45s); t.set_network(:ok); wait(30s); t.click("Withdraw"); t.click("Withdraw it"); wait(5s)
+        fill_in(t, [("Sauna", 1, 20)]); t.click("Save response"); (t.is_visible("Thank you. Your response is counted."), saved_marks(di))
+
+**3. The chart puts one feature's name beside another's dot.**
+- Input: four responses, as below. Changing rooms is 2nd, with 6 points, and Pool is 4th, with 5. Both are rated 1.0.
+- Right answer: a dot is shown with its own name, or with none. NOTES.md allows a name to be left off, but not another to take its place.
+- What it did: the chart reads "2 Pool". Pool's dot is all but hidden behind dot 2, and Changing rooms isn't named anywhere on it. The list beside it is right. The one random club that I drew, of 50 members, had the same fault.
+
+This saves the picture in tmp/screenshots/chart.png.
+
+    meg = signed_in("meg"); for name in ["Showers", "Changing rooms", "Pool", "Parking"] { _ = add_feature(meg, name) }
+      for name in ["ann", "bo", "cy"] { respond(joined(name), [("Showers", 3, 16), ("Changing rooms", 1, 1), ("Pool", 1, 1), ("Parking", 2, 2)]) }
+        respond(meg, [("Showers", 3, 14), ("Changing rooms", 1, 3), ("Pool", 1, 2), ("Parking", 2, 1)]); meg.open_tab("/").screenshot("chart", whole_page: true)
+
+### For the owner to decide
+- **A row reads "Invited" after its link has stopped working.** That happens after a week, or if the invitee is disabled and enabled again. Once it has expired they can neither join nor get a new link, and nothing tells a manager to invite them again.
+- **Inviting someone again can lower their role without a word.** There's no "Send again", and the dialog starts at "member". So Di, who was invited as a manager, became an invited member.
+- **Two features can have names that look the same.** "Sauna" was accepted a second time with a soft hyphen or a direction mark in it, as pasted text can have. The two would split their points.
+- **As a round starts, an unrated feature's page reads "Place 1",** beside "Not rated yet", since all the scores are 0.
+
 ## 2027-01-08, after reminders (d56d0d8)
 Two small bugs, both on the page. I found no wrong score, no lost response, no second reminder, and no way to reach what isn't yours.
 
