@@ -1,10 +1,11 @@
 // A member's unsaved entries, when the features or her saved response change under them.
-import test_tabs { css }
-import server/scenarios { wait }
+import calls { Seen }
+import test_tabs { BrowserTab, css }
+import server/scenarios { TestClient, wait }
 import ./account { joined }
-import ./features { add_feature, rename }
+import ./features { add_feature, feature_named, rename }
 import ./main { play }
-import ./responses { fill_in, respond, saved_marks }
+import ./responses { Mark, fill_in, open_gym, respond, saved_marks, withdraw_response }
 import ./results
 import ./rounds { first_round, totals }
 
@@ -62,5 +63,119 @@ test "after a reload, unsaved entries aren't mixed unseen with another device's 
     tab.click("Save response")
     expect saved_marks(di) == [("Showers", 1, 10), ("Music", 2, 10)]
     expect tab.texts(css("main [role=alert]")) == [stop_notice]
+  })
+}
+
+// ## Any change, and any way back to the form
+
+// Each of these but `add` can be undone by another.
+type Change = rename | add | move | retire | save_elsewhere | withdraw
+type Changes = List<Change> where it.size <= 2
+type Return = reload | link | back | new_tab
+
+// The club's fourth feature, which Di's saved response never rates.
+fn renamed_one(meg: TestClient, id: Str) -> Text {
+  (meg.send(Server.features.list()).first_where(it => it.id == id)
+    else panic("it stays")).wording.name
+}
+
+fn Change.make(self, meg: TestClient, di: TestClient, id: Str) {
+  listed = meg.send(Server.features.list())
+  match self {
+    :rename => {
+      name = renamed_one(meg, id)
+      rename(meg, name, if name == "Hours" { "Towels" } else { "Hours" })
+    }
+    :add => _ = add_feature(meg, "Court {listed.size}")
+    :move => meg.send(Server.features.move(listed[1].id, listed[0].id))
+    :retire => {
+      music = feature_named(meg, "Music")
+      meg.send(Server.features.set_retired(Seen.of(music), not music.is_retired))
+    }
+    :save_elsewhere => {
+      parking: Mark = ("Parking", if saved_marks(di).has(("Parking", 3, 10)) { 2 } else { 3 }, 10)
+      respond(di, [("Showers", 1, 10), parking])
+    }
+    :withdraw => if not saved_marks(di).is_empty() { withdraw_response(di) }
+  }
+
+  wait(5s)
+}
+
+// The names that she's asked about, in order, and what she has saved.
+fn standing(di: TestClient) -> (List<Text>, List<Mark>) {
+  (di.send(Server.responses.mine()).sheet.lines.map(it => it.name), saved_marks(di))
+}
+
+fn shown_marks(tab: BrowserTab) -> List<(Text, Int, Int)> {
+  chosen = tab.texts(css(".ratings label:has(:checked)"))
+  var marks = List<(Text, Int, Int)>()
+  for i, name in tab.texts(css(".line-title strong")) {
+    rating = chosen[i].first_bytes(1).to_int() else continue
+    marks.push((name, rating, tab.value("Points for {name}").to_int() else panic("it's a number")))
+  }
+
+  marks
+}
+
+test "a first Save goes through just if nothing has changed since she typed" (
+  has_responded: Bool,
+  while_open: Changes,
+  while_away: Changes,
+  way: Return,
+) {
+  set_time_limit(5m)
+  play(() => {
+    (meg, di) = (open_gym(), joined("di"))
+    id = feature_named(meg, "Hours").id
+    if has_responded { respond(di, [("Showers", 1, 10), ("Parking", 3, 10)]) }
+    var tab = di.open_tab("/respond"), has_changed = false
+    typed_over = standing(di)
+    fill_in(tab, [("Showers", 4, 10), ("Parking", 3, 10), ("Hours", 1, 0)])
+    for change in while_open {
+      change.make(meg, di, id)
+      has_changed = has_changed or standing(di) != typed_over
+      tab.click("{renamed_one(meg, id)}: 2, Poor")
+    }
+
+    typed = shown_marks(tab)
+    match way {
+      :reload => tab.set_network(:offline)
+      :link | :back => tab.click("Results")
+      :new_tab => tab.close()
+    }
+
+    for change in while_away { change.make(meg, di, id) }
+    has_changed = has_changed or standing(di) != typed_over
+    match way {
+      :reload => {
+        tab.reload()
+        tab.set_network(:ok)
+        tab.reload()
+      }
+      :link => tab.click("Respond")
+      :back => tab.back()
+      :new_tab => tab = di.open_tab("/respond")
+    }
+
+    wait(5s)
+    saved = saved_marks(di)
+    if has_changed and tab.is_visible("These couldn't be put back:") {
+      expect tab.is_checked("{renamed_one(meg, id)}: don't use")
+      expect not tab.is_checked("Showers: 4, Good")
+      return
+    }
+
+    if has_changed {
+      // A withdrawal takes away the entries that she didn't type.
+      if tab.is_disabled("Save response") { fill_in(tab, [("Showers", 4, 10), ("Parking", 3, 10)]) }
+      tab.click("Save response")
+      expect saved_marks(di) == saved and tab.has_text(css("main"), "That wasn't saved, because")
+      while tab.is_visible("Keep mine") { tab.click("Keep mine") }
+    }
+
+    meant = if has_changed { shown_marks(tab) } else { typed }
+    tab.click("Save response")
+    expect saved_marks(di).map(it => (it.0, Int(it.1), Int(it.2))) == meant
   })
 }
