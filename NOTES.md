@@ -19,6 +19,7 @@ Responses:
 - A member has at most one response. Saving a new one replaces the old one completely.
 - Nobody can add, change or remove someone else's response. Nor can a manager.
 - A new response rates only features that are listed and not retired.
+- Nobody's rating is saved under a name other than the one they rated, unless they were told first.
 - A feature that's rated in a saved response or a closed round can't be renamed or deleted, since that would change what was said.
 
 Rounds:
@@ -60,7 +61,8 @@ The rest:
 - Two features can't have the same name, whatever its case or spacing, even if one is retired. A name has up to 40 characters. A description has up to 140.
 - A retired feature can be brought back, with the ratings that it still has. A member who saves a new response meanwhile loses theirs for it, and their form warns them first.
 - A manager can mark a repair planned, under way or fixed, with a note of up to 500 characters. That never changes a score. Members who rated it before it was fixed are asked to look again, until they next save.
-- If a member's response or the list of features changes while they're editing, their first Save is stopped so that they can look again. A feature that has gone leaves their form, and its points come back.
+- If a member's saved answers or the list of features have changed since they typed, their first Save is stopped and says why, also after a reload or on reopening the form. A new description or news of a repair doesn't stop it.
+- A feature that goes leaves an open form, and its points come back. If one that they'd filled in is renamed or goes while the form is closed, all their unsaved entries are left out of it, and quoted above it.
 - Starting a round is refused if the one that was open when the manager was asked to confirm has since closed.
 - A response from an earlier round fills in its member's form, and the front page asks them to respond again. Saving it counts, even unchanged. Until then, a feature's page doesn't show their own part.
 - If the round changes while a form is open, its first Save is stopped and says why, even if nothing was typed. What was typed stays.

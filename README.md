@@ -91,7 +91,7 @@ Starting a round sends no mail. On the People screen, a manager can choose "Remi
 - That a removed manager's invitations lose their role. src/invitations.tests compares the roles with a plain model, and opens clubs that the release before saved.
 - The rest of accounts and invitations, and closing the club to newcomers. The compiler refuses the library's calls for setting someone else's password or address.
 - That a save stays cheap while a crowd watches the results, and after fifty rounds (test/crowd.mjs).
-- Stopping a Save once if the features or the round change while the form is open. If the page is reloaded in between, that Save isn't stopped (REVIEWS.md).
+- Stopping a Save once if the features or the member's saved answers have changed since they typed, even after a reload (src/unsaved.tests), or if the round changes while the form is open.
 - Everything else on the page. That includes the averages, which it works out from the proved totals, and that one reads 3.5 or more just when its feature is liked. It also includes the chart, the purse, fitting a phone, the warning before a save drops a rating, and asking members to look or respond again.
 
 ## Stet's parts

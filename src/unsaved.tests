@@ -1,7 +1,8 @@
 // A member's unsaved entries, when the features or her saved response change under them.
 import calls { Seen }
-import test_tabs { BrowserTab, css }
+import test_tabs { BrowserTab, css, in_row }
 import server/scenarios { TestClient, wait }
+import ../share/scale { rating_word, ratings }
 import ./account { joined }
 import ./features { add_feature, feature_named, rename }
 import ./main { play }
@@ -62,7 +63,7 @@ test "after a reload, unsaved entries aren't mixed unseen with another device's 
     tab.reload()
     tab.click("Save response")
     expect saved_marks(di) == [("Showers", 1, 10), ("Music", 2, 10)]
-    expect tab.texts(css("main [role=alert]")) == [stop_notice]
+    expect tab.is_visible(stop_notice)
   })
 }
 
@@ -108,10 +109,10 @@ fn standing(di: TestClient) -> (List<Text>, List<Mark>) {
 }
 
 fn shown_marks(tab: BrowserTab) -> List<(Text, Int, Int)> {
-  chosen = tab.texts(css(".ratings label:has(:checked)"))
   var marks = List<(Text, Int, Int)>()
-  for i, name in tab.texts(css(".line-title strong")) {
-    rating = chosen[i].first_bytes(1).to_int() else continue
+  for name in tab.texts(css(".line-title strong")) {
+    rating =
+      ratings.first_where(it => tab.is_checked("{name}: {it}, {rating_word(it)}")) else continue
     marks.push((name, rating, tab.value("Points for {name}").to_int() else panic("it's a number")))
   }
 
@@ -171,7 +172,11 @@ test "a first Save goes through just if nothing has changed since she typed" (
       if tab.is_disabled("Save response") { fill_in(tab, [("Showers", 4, 10), ("Parking", 3, 10)]) }
       tab.click("Save response")
       expect saved_marks(di) == saved and tab.has_text(css("main"), "That wasn't saved, because")
-      while tab.is_visible("Keep mine") { tab.click("Keep mine") }
+
+      // Stet asks about each entry that was changed on both devices.
+      for name in ["Showers", "Parking"] {
+        if tab.is_visible(in_row(name, "Keep mine")) { tab.click(in_row(name, "Keep mine")) }
+      }
     }
 
     meant = if has_changed { shown_marks(tab) } else { typed }

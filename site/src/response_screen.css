@@ -17,13 +17,13 @@
 }
 
 /* A refusal stays in view, just above the button that was pressed. */
-.response > :global(.form-error), .new-round { position: sticky; bottom: calc(var(--lift) + 4.75rem) }
+.response > :global(.form-error), .stops { position: sticky; bottom: calc(var(--lift) + 4.75rem) }
 .response > :global(.form-error) { background: color-mix(in srgb, var(--rating-1) 12%, var(--card)) }
-.response:has(> :global(.form-error)) .new-round { bottom: calc(var(--lift) + 8.75rem) }
+.response:has(> :global(.form-error)) .stops { bottom: calc(var(--lift) + 8.75rem) }
 
 /* So that the browser scrolls a control clear of the bar and a refusal when it gets the focus. */
 :global(html):has(.save-bar) { scroll-padding-bottom: min(15rem, 50%) }
-:global(html):has(.new-round) { scroll-padding-bottom: min(19rem, 50%) }
+:global(html):has(.stops) { scroll-padding-bottom: min(19rem, 50%) }
 
 /* On a phone, the nav is along the bottom. */
 @media (width < 48rem) {

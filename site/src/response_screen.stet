@@ -1,14 +1,19 @@
 // Where a member rates features and spends their points.
-import calls
+import calls { Edit }
+import codec
 import drafts
 import editing { Draft }
+import form_state
+import notices
 import router
+import sha256
 import widgets/dialog
 import widgets/relative_time { RelativeTime }
 import widgets/toasts
 import ../../share/scale { budget }
 import ../../src/features { Feature }
 import ../../src/responses { MyResponse }
+import ../../src/sheet { Sheet }
 import ./layout { Shell }
 import ./repair_news { is_fixed_since_rated }
 import ./response_fields { LineFields, Purse, has_refused_points, typed_points }
@@ -90,21 +95,54 @@ view SavedNote(saved_at: Moment, is_counted: Bool, on.withdraw) {
   </div>
 }
 
+// This changes whenever the list of features or the member's saved answers do.
+fn version_of(mine: MyResponse) -> Text {
+  lines = (mine.sheet.lines + mine.retired)
+    .map(it => Text("{it.feature_id} {it.rating else 0} {it.points} {it.name}"))
+  codec.hex(sha256.sha256("{mine.sheet.lines.size}\n{lines.join("\n")}"))
+}
+
+// No one version fits entries that were there as it changed, even if it then changes back.
+const several_versions = "several"
+
 view ResponseForm(mine: MyResponse, listed: List<Feature>) {
   var draft = Draft.of(mine.sheet)
 
   // The round that the member takes to be open. It moves on only as a Save tells them of a new one.
   var known_round = mine.open_round
-  var was_stopped = false
+  var is_new_round = false
+  var has_changed = false
+
+  live version = version_of(mine)
+  live is_edited = form_state.is_dirty("response")
+  live needs_change_notice = @has_changed
+    and not notices.all.any(it => it.kind is :changed_elsewhere or it.code == "changed_elsewhere")
 
   live left = budget - @draft.lines.sum(typed_points)
   live gone = @draft.lines
     .map(line => Text(line.feature_id.text()))
     .filter(id => not mine.sheet.lines.any(line => line.feature_id == id))
 
-  fn tell_if_new(meant: Int, open_round: Int) {
-    @was_stopped = open_round > meant
-    if @was_stopped { @known_round = open_round }
+  // Shows what's different in `latest`, which the member then knows of.
+  fn tell_of_changes(meant: Int, latest: MyResponse) {
+    @is_new_round = latest.open_round > meant
+    if @is_new_round { @known_round = latest.open_round }
+
+    noted = Text(@draft.typed_over.text())
+    @has_changed = noted != "" and noted != version_of(latest)
+    if @has_changed { @draft.typed_over.set(version_of(latest)) }
+  }
+
+  // Stet stops a Save for a change that the open form has seen, but forgets that at a reload.
+  task note_version {
+    restart on @draft, @is_edited, @version
+
+    noted = Text(@draft.typed_over.text())
+    if @draft.lines.value() == mine.sheet.lines {
+      @draft.typed_over.set("")
+    } else if @is_edited and noted != @version {
+      @draft.typed_over.set(if noted == "" { @version } else { several_versions })
+    }
   }
 
   // A draft keeps a row that's been edited, but one whose feature has gone could never be saved.
@@ -122,26 +160,32 @@ view ResponseForm(mine: MyResponse, listed: List<Feature>) {
     }
   }
 
+  fn save(round: Int, change: Edit<Sheet>) {
+    if @has_changed { return }
+    await Server.responses.save(round, change) catch refusal {
+      // The page may not have heard of the new round, or of the change, until now.
+      if refusal.code is some("new_round" | "changed_elsewhere") {
+        tell_of_changes(round, await Server.responses.mine())
+      }
+
+      if refusal.code == "new_round" { return }
+      fail refusal
+    }
+
+    toasts.show("Thank you. Your response is counted.", kind: :success)
+    router.push("/")
+  }
+
   <form
+    id="response"
     class="response"
     edits={edit @draft}
     key={1}
     on.submit={
-      // This comes first, so that one stop serves if the form also stops for another change.
+      // This comes first, so that one stop serves if Stet also stops the form as it's read.
       meant = @known_round
-      tell_if_new(meant, mine.open_round)
-      await Server.responses.save(meant, form) catch refusal {
-        // The page may not have heard of the new round yet.
-        if refusal.code is some("new_round" | "changed_elsewhere") {
-          tell_if_new(meant, (await Server.responses.mine()).open_round)
-        }
-
-        if refusal.code == "new_round" { return }
-        fail refusal
-      }
-
-      toasts.show("Thank you. Your response is counted.", kind: :success)
-      router.push("/")
+      tell_of_changes(meant, mine)
+      await save(meant, form)
     }
   >
     <drafts.Autosave name="response"/>
@@ -161,10 +205,19 @@ view ResponseForm(mine: MyResponse, listed: List<Feature>) {
     <p class="muted">
       "Saving replaces your earlier response. Other people, including the manager, are only shown the totals. The totals change as soon as you save, so someone watching them could work out what you said."
     </p>
-    if @was_stopped {
-      <p class="alert warning new-round" role="alert">
-        "That wasn't saved, because Round {@known_round} has started. Your entries are still here. Save again to count them in it."
-      </p>
+    if @is_new_round or @needs_change_notice {
+      <div class="stops stack">
+        if @is_new_round {
+          <p class="alert warning" role="alert">
+            "That wasn't saved, because Round {@known_round} has started. Your entries are still here. Save again to count them in it."
+          </p>
+        }
+        if @needs_change_notice {
+          <p class="alert warning" role="alert">
+            "That wasn't saved, because the features or your saved response have changed since you filled this in. Check it, and save again."
+          </p>
+        }
+      </div>
     }
     <div class="save-bar">
       <Purse left={@left} has_refused_entry={@draft.lines.any(has_refused_points)}/>
