@@ -84,6 +84,7 @@ Starting a round sends no mail. On the People screen, a manager can choose "Remi
 
 **Only tested:**
 - Saving through lost replies, races and crashes, and starting a round through races and crashes. src/routes.tests also compares the whole server with a plain model, on generated actions.
+- That a request which is made again after an outage is carried out, and that success is reported only while it holds (src/asking_again.tests).
 - That "Remind everyone" reaches every active person, what a reminder says and who it's addressed to, refusing without mail settings, and sending through races, outages and crashes.
 - The list of rounds, a feature's page in a closed round, its history, and which earlier score it's compared with. Also that responses from before there were rounds open in Round 1.
 - No reply or refusal says who responded in any round, who said what, or which ratings go together, beyond what the totals show. That includes reminding. Visitors see no results. The compiler limits which functions can open a saved response, which exports can add them up, and which task can ask who has responded. Responses aren't anonymous to whoever runs the server.

@@ -1,6 +1,7 @@
 // The club's name, and who may join it.
 import calls { Edit }
 import server/backend { Staff, User }
+import ../share/press { Press }
 import ./state { State }
 
 pub type ClubName = state.ClubName
@@ -16,7 +17,12 @@ export query about(_: User?, db: State) -> Settings by anyone { shown(db.club) }
 
 export query settings(_: Staff, db: State) -> Settings { shown(db.club) }
 
-export mutation update(_: Staff, edit db: State, change: Edit<Settings>) -> Settings {
+export mutation update(
+  _: Staff,
+  edit db: State,
+  change: Edit<Settings>,
+  _press: Press = 0,
+) -> Settings {
   typed = change.over(shown(db.club))
   db.club = state.Club { name: typed.name, anyone_may_join: typed.anyone_may_join }
   typed

@@ -2,6 +2,7 @@
 import calls { Edit, Seen }
 import unicode
 import server/backend { Staff, Tx, User }
+import ../share/press { Press }
 import ./access
 import ./state { State }
 
@@ -59,7 +60,13 @@ export query manage(_: Staff, db: State) -> List<ManagedFeature> {
     .map(((id, saved)) => ManagedFeature { feature: shown(id, saved), is_rated: db.is_rated(id) })
 }
 
-export mutation add(_: Staff, edit db: State, edit tx: Tx, wording: Wording) -> Text {
+export mutation add(
+  _: Staff,
+  edit db: State,
+  edit tx: Tx,
+  wording: Wording,
+  _press: Press = 0,
+) -> Text {
   id = tx.new_id()
   name = free_name(db, id, wording.name)
   position = (access.features(db).last().map(((_, last)) => last.position) else 0) + 1
@@ -67,7 +74,13 @@ export mutation add(_: Staff, edit db: State, edit tx: Tx, wording: Wording) -> 
   id
 }
 
-export mutation reword(manager: Staff, edit db: State, id: Text, change: Edit<Wording>) -> Wording {
+export mutation reword(
+  manager: Staff,
+  edit db: State,
+  id: Text,
+  change: Edit<Wording>,
+  _press: Press = 0,
+) -> Wording {
   saved = access.feature_to_change(db, manager, id)
   typed = change.over(shown(id, saved).wording)
   name = free_name(db, id, typed.name)
@@ -88,6 +101,7 @@ export mutation post_news(
   edit tx: Tx,
   id: Text,
   change: Edit<News>,
+  _press: Press = 0,
 ) -> News {
   // So news can't change a score.
   claim identical(db.responses, old db.responses)
@@ -109,7 +123,13 @@ export mutation move(manager: Staff, edit db: State, id: Text, before: Text?) {
   }
 }
 
-export mutation set_retired(manager: Staff, edit db: State, seen: Seen<Feature>, is_retired: Bool) {
+export mutation set_retired(
+  manager: Staff,
+  edit db: State,
+  seen: Seen<Feature>,
+  is_retired: Bool,
+  _press: Press = 0,
+) {
   // It works whoever has rated the feature, and what they said stays.
   claim succeeds == seen.value.is_as_saved(old db)
   claim if succeeds { Feature { ..seen.value, is_retired }.is_as_saved(db) }

@@ -2,12 +2,13 @@
 // can give it away. reminder_mail.stet spares those people later, where no manager can see.
 import calls
 import server/backend { After, Staff, Tx }
+import ../share/press { Press }
 import ./account_mail
 import ./reminder_mail
 import ./state { is_active, State }
 
 // This returns `After`, since a transaction can't check the mail settings.
-export mutation remind(_: Staff, id: Text) -> After<OnePerson, ()> {
+export mutation remind(_: Staff, id: Text, _press: Press = 0) -> After<OnePerson, ()> {
   account_mail.check_can_send()
   After(OnePerson { id })
 }
@@ -30,7 +31,7 @@ OnePerson is backend.Change {
   }
 }
 
-export mutation remind_everyone(_: Staff) -> After<Everyone, ()> {
+export mutation remind_everyone(_: Staff, _press: Press = 0) -> After<Everyone, ()> {
   account_mail.check_can_send()
   After(Everyone {})
 }

@@ -152,12 +152,21 @@ test "a save whose reply was lost stays in its round, though it's sent again aft
     wait(1m)
     if page_gives_up { tab.click("Save response") }
 
-    // A form that has seen its saved value change takes that press for a new Save, and stops it.
-    expect tab.is_visible(
-      if page_gives_up and is_changed { stop_notice(2) } else { "Respond again" }
-    )
+    // That press is a new Save, so the new round stops it.
+    expect tab.is_visible(if page_gives_up { stop_notice(2) } else { "Respond again" })
     expect meg.send(Server.results.all()).response_count == 0
     expect totals(meg.send(Server.rounds.one(1)).results)
       == (3, [if is_changed { 81 } else { 93 }, 51, 20, 0])
+
+    if page_gives_up {
+      // If Stet stopped that press for her saved value's change, it has yet to settle the lost one.
+      if is_changed {
+        tab.click("Save response")
+        expect tab.has_text(css("main"), "Your earlier try was saved, so this one wasn't sent.")
+      }
+
+      tab.click("Save response")
+      expect meg.send(Server.results.all()).response_count == 1
+    }
   })
 }

@@ -2,6 +2,7 @@
 import calls { Edit, Seen }
 import server/backend { Tx, User }
 import server/private_rows { Private }
+import ../share/press { Press }
 import ./access
 import ./response { Response }
 import ./sheet { Line, Sheet }
@@ -83,6 +84,7 @@ export mutation save(
   edit tx: Tx,
   round: Int,
   change: Edit<Sheet>,
+  _press: Press = 0,
 ) -> Sheet {
   // What's stored is what they sent, so nothing of their old response is left.
   claim if succeeds {

@@ -2,13 +2,14 @@
 import editing { Draft }
 import icons { Icon }
 import widgets/dialog
+import ../../share/press { new_press }
 import ../../src/features { ManagedFeature, Wording }
 import ./layout { Field }
 
 pub view NewFeatureForm() {
   <form
     on.submit={
-      _ = await Server.features.add(form)
+      _ = await Server.features.add(form, _press: new_press())
       form.reset()
     }
   >
@@ -40,7 +41,7 @@ pub view Suggestions(taken: List<Text>) {
       <button
         class="small"
         aria-label="Add {wording.name}"
-        on.click={_ = await Server.features.add(wording)}
+        on.click={_ = await Server.features.add(wording, _press: new_press())}
       >
         <Icon name={icons.plus}/>{wording.name}
       </button>
@@ -59,7 +60,7 @@ pub view FeatureEditor(listed: ManagedFeature, on.close) {
       edits={edit @draft}
       key={listed.feature.id}
       on.submit={
-        await Server.features.reword(listed.feature.id, form)
+        await Server.features.reword(listed.feature.id, form, _press: new_press())
         on.close()
       }
     >

@@ -3,6 +3,7 @@ import calls
 import icons { Icon }
 import extra/sortable { Sortable }
 import widgets/dialog
+import ../../share/press { new_press }
 import ../../src/features { Feature, ManagedFeature }
 import ./feature_forms { FeatureEditor, NewFeatureForm, Suggestions }
 import ./layout { Shell }
@@ -67,7 +68,7 @@ view FeatureRow(listed: ManagedFeature) {
 
     detail = "Members will no longer be asked about it. Their responses stay as they are, and its score stays on show."
     if await dialog.confirm("Retire {@name}?", detail, accept: "Retire it") {
-      await Server.features.set_retired(@decision.seen, true)
+      await Server.features.set_retired(@decision.seen, true, _press: new_press())
     }
   }
 
@@ -89,7 +90,7 @@ view FeatureRow(listed: ManagedFeature) {
       <button
         class="ghost small"
         aria-label="Bring back {@name}"
-        on.click={await Server.features.set_retired(@decision.seen, false)}
+        on.click={await Server.features.set_retired(@decision.seen, false, _press: new_press())}
       >
         "Bring back"
       </button>

@@ -6,6 +6,7 @@ import extra/data_table
 import widgets/dialog
 import widgets/menus
 import widgets/toasts
+import ../../share/press { new_press }
 import ../../src/people { Person }
 import ../../src/reminders
 import ../../src/roles { Role }
@@ -39,8 +40,18 @@ view PeopleScreen() at "/people" in Shell {
 
     detail = "Every active person gets a mail that asks them to respond, unless they've already responded or been reminded in this round. You won't be shown who has responded."
     if await dialog.confirm("Remind everyone?", detail, accept: "Send reminders") {
-      await Server.reminders.remind_everyone()
-      toasts.show("Everyone has been reminded.", kind: :success)
+      await Server.reminders.remind_everyone(_press: new_press())
+
+      // The reply may have come late, after a new round had started or someone had joined.
+      if (await Server.people.list()).all(it => it.is_reminded or status_of(it) != "Active") {
+        toasts.show("Everyone has been reminded.", kind: :success)
+      } else {
+        toasts.show(
+          "Not everyone has been reminded, since a round has started or someone has joined meanwhile. Choose “Remind everyone” again to reach them.",
+          kind: :warning,
+          duration: 15s,
+        )
+      }
     }
   }
 
@@ -90,7 +101,7 @@ view Reminder(person: Person) {
       <button
         class="small"
         aria-label="Remind {person.email}"
-        on.click={await Server.reminders.remind(person.id)}
+        on.click={await Server.reminders.remind(person.id, _press: new_press())}
       >
         "Remind"
       </button>
@@ -121,7 +132,7 @@ view InviteDialog(on.close) {
   <dialog.Dialog aria-label="Invitation" on.close={on.close()}>
     <form
       on.submit={
-        await Server.people.invite(form)
+        await Server.people.invite(form, _press: new_press())
         on.close()
       }
     >

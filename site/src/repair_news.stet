@@ -2,6 +2,7 @@
 import editing { Draft }
 import widgets/dialog
 import widgets/relative_time { RelativeTime }
+import ../../share/press { new_press }
 import ../../src/features { Feature, Stage }
 import ../../src/responses { MyResponse }
 
@@ -74,7 +75,7 @@ view NewsEditor(feature: Feature, on.close) {
       edits={edit @draft}
       key={feature.id}
       on.submit={
-        await Server.features.post_news(feature.id, form)
+        await Server.features.post_news(feature.id, form, _press: new_press())
         on.close()
       }
     >

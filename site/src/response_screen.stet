@@ -10,6 +10,7 @@ import sha256
 import widgets/dialog
 import widgets/relative_time { RelativeTime }
 import widgets/toasts
+import ../../share/press { new_press }
 import ../../share/scale { budget }
 import ../../src/features { Feature }
 import ../../src/responses { MyResponse }
@@ -95,10 +96,25 @@ view SavedNote(saved_at: Moment, is_counted: Bool, on.withdraw) {
   </div>
 }
 
+fn show_whether_counted(mine: MyResponse) {
+  if mine.saved_round == mine.open_round {
+    toasts.show("Thank you. Your response is counted.", kind: :success)
+  } else if mine.saved_round is some(round) {
+    toasts.show(
+      "That was saved in Round {round}, which has since closed.",
+      kind: :warning,
+      duration: 15s,
+    )
+  } else {
+    toasts.show("That was saved, but has since been withdrawn.", kind: :warning, duration: 15s)
+  }
+}
+
 // This changes whenever the list of features or the member's saved answers do.
 fn version_of(mine: MyResponse) -> Text {
-  lines = (mine.sheet.lines + mine.retired)
-    .map(it => Text("{it.feature_id} {it.rating else 0} {it.points} {it.name}"))
+  lines = (mine.sheet.lines + mine.retired).map(
+    it => Text("{it.feature_id} {it.rating else 0} {it.points} {it.name}")
+  )
   codec.hex(sha256.sha256("{mine.sheet.lines.size}\n{lines.join("\n")}"))
 }
 
@@ -162,7 +178,7 @@ view ResponseForm(mine: MyResponse, listed: List<Feature>) {
 
   fn save(round: Int, change: Edit<Sheet>) {
     if @has_changed { return }
-    await Server.responses.save(round, change) catch refusal {
+    await Server.responses.save(round, change, _press: new_press()) catch refusal {
       // The page may not have heard of the new round, or of the change, until now.
       if refusal.code is some("new_round" | "changed_elsewhere") {
         tell_of_changes(round, await Server.responses.mine())
@@ -172,7 +188,8 @@ view ResponseForm(mine: MyResponse, listed: List<Feature>) {
       fail refusal
     }
 
-    toasts.show("Thank you. Your response is counted.", kind: :success)
+    // The reply may have come late, so this goes by how things stand now.
+    show_whether_counted(await Server.responses.mine())
     router.push("/")
   }
 

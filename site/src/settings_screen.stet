@@ -1,6 +1,7 @@
 // Where a manager names the club, and says who may join.
 import editing { Draft }
 import widgets/toasts
+import ../../share/press { new_press }
 import ../../src/club
 import ./layout { Field, Shell }
 
@@ -15,7 +16,7 @@ view SettingsScreen() at "/settings" in Shell {
     edits={edit @draft}
     key={1}
     on.submit={
-      await Server.club.update(form)
+      await Server.club.update(form, _press: new_press())
       toasts.show("The settings are saved.", kind: :success)
     }
   >
