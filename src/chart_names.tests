@@ -1,10 +1,11 @@
 // Which dot each name on the chart is beside.
-import test_tabs { css }
+import test_tabs { BoundingBox, css }
 import server/scenarios
+import ../share/scale { Points, Rating }
 import ./account { joined, signed_in }
 import ./features { add_feature }
 import ./main { play }
-import ./responses { respond }
+import ./responses { Mark, respond }
 import ./rounds { start_round }
 
 with scenarios, test_tabs
@@ -28,5 +29,32 @@ test "a dot that's hidden behind another doesn't lend it its name" {
 
     // Changing rooms has no room for its name, and Pool is behind it.
     expect tab.texts(css(".dot .label")) == ["Parking", "Showers"] and tab.count(css(".dot")) == 4
+  })
+}
+
+fn gap(name: BoundingBox, dot: BoundingBox) -> F64 {
+  (x, y) = (dot.x + dot.width / 2.0, dot.y + dot.height / 2.0)
+  across = x - x.clamp(name.x, name.x + name.width)
+  down = y - y.clamp(name.y, name.y + name.height)
+  (across * across + down * down).sqrt()
+}
+
+// The layout has to guess how wide a name is, so this measures the real ones.
+test "in a browser, a name is nearest to its own dot, however wide its letters are" {
+  name = each("Changing rooms", "SHOWERS", "WOMEN'S ROOM", "Warm swim room", "游泳池和更衣室")
+  play(() => {
+    meg = signed_in("meg")
+    for it in [name, "Pool", "Parking"] { _ = add_feature(meg, it) }
+    tab = meg.open_tab("/")
+    for (rating, points) in [(Rating(2), Points(6)), (2, 7), (3, 6), (3, 5)] {
+      marks: List<Mark> = [(name, 1, 6), ("Pool", rating, points), ("Parking", 5, 14 - points)]
+      respond(meg, marks)
+      tab.reload()
+      own: Text = ".dot[aria-label^=\"{name}:\"]"
+      if tab.count(css("{own} .label")) == 0 { continue }
+      shown = tab.bounding_box(css("{own} .label"))
+      to_own = gap(shown, tab.bounding_box(css("{own} circle")))
+      expect tab.bounding_boxes(css(".dot:not({own}) circle")).all(it => to_own < gap(shown, it))
+    }
   })
 }

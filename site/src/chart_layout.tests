@@ -60,3 +60,41 @@ test "a name is left off if its dot is hemmed in" {
   expect place_dots([spot("Changing rooms", 1.0, 0)], 20)[0].label is not none
   expect place_dots([spot("Changing rooms", 1.0, 0)] + around, 20)[0].label is none
 }
+
+// ## Whose name is whose
+
+// With a scale of 80, these put dots from a hair's breadth to a long name's length apart.
+type CloseTenths = Int where 10 <= it <= 28
+
+fn gap(area: Area, dot: Dot) -> F64 {
+  across = dot.x - dot.x.clamp(area.left, area.right)
+  down = dot.y - dot.y.clamp(area.top, area.bottom)
+  (across * across + down * down).sqrt()
+}
+
+fn point(x: F64, y: F64) -> Area { Area.around(x, y, 0.0, 0.0) }
+
+test "a name's own dot has its whole number on show, and is nearer than any other that's legible" (
+  figures: List<(CloseTenths, FewPoints, Bool)>,
+) {
+  spots = figures.map(((tenths, points, is_long)) => {
+    spot(if is_long { "Changing rooms" } else { "Pool" }, F64(tenths) / 10.0, points)
+  })
+
+  // Earlier dots are drawn on top. Nobody can read a number whose middle is covered.
+  dots = place_dots(spots, 80)
+  for i, dot in dots {
+    name = dot.label?.area() else continue
+    middle = point((name.left + name.right) / 2.0, (name.top + name.bottom) / 2.0)
+    expect dots[..i].all(over => gap(Area.around(dot.x, dot.y, 7.0, 8.0), over) >= 10.0)
+    for j, other in dots {
+      if j == i or dots[..j].any(over => gap(point(other.x, other.y), over) < 10.0) { continue }
+      expect gap(name, dot) < gap(name, other) and gap(middle, dot) < gap(middle, other)
+    }
+  }
+}
+
+test "a dot that's by itself has its name" (tenths: CloseTenths, points: FewPoints) {
+  dots = place_dots([spot("Sauna", 5.0, 80), spot("Pool", F64(tenths) / 10.0, points)], 80)
+  expect dots.map(dot => dot.label?.text else "") == ["Sauna", "Pool"]
+}
