@@ -8,10 +8,23 @@ pub const dot_radius = 10.0
 // The scales stop this far inside the plot, so that a dot at the end of one isn't cut off.
 const inset = 18.0
 
-// These estimate a label's size, since text can't be measured before it's drawn.
-const letter_width = 6.8
+// These estimate a text's size, since it can't be measured before it's drawn. They allow for a wide
+// font, so that a name doesn't reach further than was planned.
 const label_height = 15.0
 const longest_label = 20
+const digit_width = 8.0
+const digit_height = 9.0
+
+table letter_width(letter: Char) -> F64 {
+  ' ' or '\'' or '.' or 'I' or 'f' or 'i' or 'j' or 'l' or 'r' or 't' => 4.8
+  'M' or 'W' or 'm' or 'w' => 12.5
+  'a'..='z' or '0'..='9'   => 7.9
+  '!'..='\u{52f}'          => 9.8  // To the end of Cyrillic.
+  else                     => 13.0
+}
+
+// A name has to be this much nearer to its own dot than to another.
+const clear_lead = 1.0
 
 fn Area.around(x: F64, y: F64, width: F64, height: F64) -> Area {
   Area {
@@ -28,6 +41,17 @@ fn Area.overlaps(self, other: Area) -> Bool {
 
 fn Area.contains(self, other: Area) -> Bool {
   @left <= other.left and other.right <= @right and @top <= other.top and other.bottom <= @bottom
+}
+
+fn Area.middle(self) -> Area {
+  Area.around((@left + @right) / 2.0, (@top + @bottom) / 2.0, 0.0, 0.0)
+}
+
+// From its nearest point to the dot's center.
+fn Area.distance_to(self, dot: Dot) -> F64 {
+  across = max(0.0, max(@left - dot.x, dot.x - @right))
+  down = max(0.0, max(@top - dot.y, dot.y - @bottom))
+  (across * across + down * down).sqrt()
 }
 
 pub fn x_of(rating: F64) -> F64 {
@@ -49,12 +73,12 @@ pub fn ticks_up_to(most: Int) -> List<Int> {
 pub data Spot { name: Text, rating: F64, points: Int }
 
 // Features with the same figures share a dot, and `spots` has their positions in the list that was
-// given. `label` is none if there's no room for one.
+// given. `label` is none if there's no room for one, or it could be taken for another dot's.
 pub data Dot { x: F64, y: F64, spots: List<Int>, label: Label? = none }
 pub data Label { text: Text, x: F64, y: F64, anchor: Anchor }
 pub type Anchor = start | middle | end
 
-// Earlier spots get first choice of where their label goes.
+// Earlier spots are drawn on top, and get first choice of where their label goes.
 pub fn place_dots(spots: [Spot], top_tick: Int) -> List<Dot> {
   var dots = List<Dot>()
   for i, spot in spots {
@@ -67,16 +91,47 @@ pub fn place_dots(spots: [Spot], top_tick: Int) -> List<Dot> {
   }
 
   var taken = dots.map(dot => Area.around(dot.x, dot.y, 2.0 * dot_radius, 2.0 * dot_radius))
-  for edit dot in dots {
-    text = label_text(spots[dot.spots[0]].name, others: dot.spots.size - 1)
-    dot.label = dot.possible_labels(text).first_where(label => {
-      plot.contains(label.area()) and not taken.any(other => other.overlaps(label.area()))
-    })
 
-    if dot.label is some(label) { taken.push(label.area()) }
+  // A number that's partly covered may or may not be read, so its dot gets no name of its own, and
+  // other names keep away from it.
+  var maybe_legible = List<Dot>()
+  for i, dot in dots {
+    if not is_covered(dot.number_area().middle(), dots[..i]) { maybe_legible.push(dot) }
+  }
+
+  for i in 0..dots.size {
+    dot = copy dots[i]
+    if is_covered(dot.number_area(), dots[..i]) { continue }
+    rivals = maybe_legible.filter(it => it.spots != dot.spots)
+    text = label_text(spots[dot.spots[0]].name, others: dot.spots.size - 1)
+    label = dot.possible_labels(text).first_where(it => {
+      area = it.area()
+      plot.contains(area)
+        and not taken.any(other => other.overlaps(area))
+        and is_nearest(dot, area, rivals)
+    }) else continue
+
+    taken.push(label.area())
+    dots[i].label = label
   }
 
   dots
+}
+
+// Its number is its place on the repair list, which is at most its position there.
+fn Dot.number_area(self) -> Area {
+  Area.around(@x, @y, digit_width * F64("{@spots[0] + 1}".size), digit_height)
+}
+
+fn is_covered(area: Area, on_top: [Dot]) -> Bool {
+  on_top.any(dot => area.distance_to(dot) < dot_radius)
+}
+
+// A reader may go by either the edge of a name or its middle.
+fn is_nearest(dot: Dot, name: Area, rivals: [Dot]) -> Bool {
+  [name, name.middle()].all(area => {
+    rivals.all(rival => area.distance_to(dot) + clear_lead <= area.distance_to(rival))
+  })
 }
 
 fn Dot.possible_labels(self, text: Str) -> List<Label> {
@@ -106,7 +161,8 @@ fn label_text(name: Str, others: Int) -> Text {
 }
 
 fn Label.area(self) -> Area {
-  width = letter_width * F64(@text.char_count())
+  var width = 0.0
+  for letter in @text.chars { width += letter_width(letter) }
   middle = match @anchor {
     :start => @x + width / 2.0
     :middle => @x
