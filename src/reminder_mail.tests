@@ -1,10 +1,13 @@
 // What becomes of a reminder between a manager's asking and the relay's taking it.
 import server/scenarios {
-  Reply, close, kill, listen_at, set_peer, start, stored_rows, wait, write_bytes,
+  Reply, checkpoint, close, kill, listen_at, set_peer, start, stored_rows, wait, write_bytes,
 }
+import ./account { signed_in }
 import ./main { play }
 import ./people { id_of }
-import ./reminders { Gym, mailed, name_club, reminded, second_round, send_reminder, subjects }
+import ./reminders {
+  Gym, club_of, mailed, name_club, reminded, second_round, send_reminder, subjects,
+}
 import ./responses { respond }
 import ./rounds { start_round }
 
@@ -81,6 +84,22 @@ test "a mail that the relay takes and never confirms isn't repeated, even after 
     wait(1h)
     bring_relay_back()
     expect mailed(since) == ["cy"]
+  })
+}
+
+test "a relay that hangs up for five seconds loses at most ten of 200 reminders" {
+  set_time_limit(3m)
+  play(() => {
+    names = club_of(200)
+    (meg, since) = (signed_in("meg"), checkpoint())
+    set_peer("smtp", :drop)
+    meg.send(Server.reminders.remind_everyone())
+    wait(5s)
+    set_peer("smtp", :ok)
+    working = checkpoint()
+    wait(4m)
+    expect working.outgoing_calls("MAIL").size >= 190
+    expect mailed(since) == names
   })
 }
 

@@ -193,16 +193,22 @@ test "reminding everyone mails each active person once, whoever else is remindin
   })
 }
 
+// Opens a club of this many active people, and returns their names in alphabetical order.
+pub fn club_of(size: Int) -> List<Text> {
+  _ = open_gym()
+  var names: List<Text> = ["meg"]
+  for i in 1..size {
+    names.push("member{i}")
+    _ = invited(names[i])
+  }
+
+  names.sorted()
+}
+
 test "a club of 200 is sent 200 mails, each with one address, even after an outage" {
   set_time_limit(3m)
   play(() => {
-    _ = open_gym()
-    var names: List<Text> = ["meg"]
-    for i in 1..200 {
-      names.push("member{i}")
-      _ = invited(names[i])
-    }
-
+    names = club_of(200)
     (meg, since) = (signed_in("meg"), checkpoint())
     has_outage = each(false, true)
     if has_outage { set_peer("smtp", :down) }
@@ -211,9 +217,12 @@ test "a club of 200 is sent 200 mails, each with one address, even after an outa
       wait(1h)
       set_peer("smtp", :ok)
       wait(15m)
+    } else {
+      wait(10s)
+      expect since.outgoing_calls("MAIL").size == 200
     }
 
-    expect mailed(since) == names.sorted()
+    expect mailed(since) == names
     expect since.outgoing_calls("MAIL").map(it => it.header("to")).sorted()
       == names.map(it => Text("{it}@example.com")).sorted()
   })
