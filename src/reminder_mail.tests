@@ -103,6 +103,50 @@ test "a relay that hangs up for five seconds loses at most ten of 200 reminders"
   })
 }
 
+// Each of these leaves it unknown whether a mail went.
+type Doubt = hang_up | silence | crash
+type Seconds = Int where 1 <= it <= 59
+
+test "after any doubt the rest wait a minute and then go, so a short fault loses ten at most" (
+  doubt: Doubt,
+  seconds: Seconds,
+  asked_first: Seconds,
+  restarts: Bool,
+) {
+  set_time_limit(5m)
+  play(() => {
+    names = club_of(24)
+    (meg, since) = (signed_in("meg"), checkpoint())
+    ids = names.map(name => id_of(meg, name))
+    set_peer("smtp", if doubt is :hang_up { :drop } else { :stall })
+    for id in ids[..min(asked_first, ids.size)] { meg.send(Server.reminders.remind(id)) }
+    wait(Duration.from_ms(1000 * seconds))
+    set_peer("smtp", :ok, optional: true)
+    lost = since.outgoing_calls("MAIL")
+    expect 1 <= lost.size <= 10
+
+    // A silent relay is given ten minutes to answer.
+    if doubt is :silence { wait(Duration.from_ms(1000 * (605 - seconds))) }
+    if doubt is :crash or restarts {
+      kill()
+      start([])
+    }
+
+    // Nothing gets round the pause, not even a reminder that's asked for during it.
+    paused = checkpoint()
+    meg.send(Server.reminders.remind_everyone())
+    wait(match doubt {
+      :hang_up => Duration.from_ms(1000 * (58 - min(seconds, 58)))
+      :silence => 50s
+      :crash => 58s
+    })
+
+    expect paused.outgoing_calls("MAIL").is_empty()
+    wait(2m)
+    expect mailed(since) == names
+  })
+}
+
 // The fake relay can't pause or refuse partway through a mail, so these tests play it by hand.
 fn use_own_relay() {
   listen_at("relay", 2525)
