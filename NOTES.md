@@ -1,7 +1,7 @@
 # Notes
 
 ## Open questions
-- Is a rare lost reminder better than a second copy? If the server or the relay fails just as a mail is handed over, nobody can tell whether it went. For now it isn't sent again, since nobody may be reminded twice, and the row still reads "Reminded".
+None.
 
 ## Rules that always hold
 Who may see and do what:
@@ -34,6 +34,7 @@ What the page reports:
 Reminders:
 - Only a manager can send a reminder, and only to an active account.
 - However often managers ask, nobody is reminded twice in one round.
+- Once it can't be told whether a reminder went, the rest wait at least a minute, and then go by themselves. So a fault of under a minute loses ten at most.
 - Reminding changes no response and no result.
 - No mail goes to someone who has responded in the open round. Reminding them looks to a manager just like reminding anyone else, so it doesn't show who responded.
 
@@ -51,6 +52,7 @@ The owner has settled these:
 - A manager may retire any feature, and edit any description.
 - There's one response for each account, a manager's included. The app can't tell who is behind an address.
 - A disabled member can't sign in, and their response keeps counting until its round closes.
+- A lost reminder is better than a second copy. One that may or may not have gone isn't sent again, and its row still reads "Reminded".
 - The totals are live, and need a sign-in.
 - Labels name the chart's quarters, by the plain average, so that a loud gripe stays visible. The score alone gives the order.
 - If a club from before sponsors were recorded has a disabled manager, its invitations become invitations to be a member as it's upgraded. A manager who was demoted, or was enabled again, left no trace, so then they keep their role.

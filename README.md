@@ -22,7 +22,7 @@ Starting a round sends no mail. On the People screen, a manager can choose "Remi
 - Someone who has responded in the open round gets no mail. Their row reads "Reminded" all the same, since managers aren't shown who has responded.
 - Reminding is refused if the site isn't set up to send mail, or there's no current feature to rate.
 - If the relay is down, the mail waits for it, even through a restart. It's dropped if its person responds or is disabled meanwhile, or if the round closes.
-- If the server or the relay fails just as a mail is handed over, it isn't sent again. So a reminder may rarely be lost, rather than come twice.
+- If the server or the relay fails just as a mail is handed over, it isn't sent again, since a lost reminder is better than a second copy. The rest then wait a minute, even through a restart, and go by themselves. So **a fault of under a minute loses ten reminders at most,** and a longer one can lose as many again each minute. Their rows still read "Reminded", and only the server's log tells of it.
 
 ## What a manager should know
 - **A round with one response shows that whole response,** though not whose it is. Once the round has closed it stays on show, even if that member withdraws. So wait for more before you start another.
@@ -70,7 +70,8 @@ Starting a round sends no mail. On the People screen, a manager can choose "Remi
 - On a site that can send mail, "Remind" is accepted exactly when the account is active and there's a feature to rate. It marks that person as reminded, and nobody else. That a mail then goes is only tested.
 - Reminding one person or everyone changes no response and no result.
 - Reminding someone again in the same round queues no mail.
-- A check just before sending refuses a mail if its round has closed, or if its person isn't active, or has responded or been mailed in that round. It passes any other, and notes it as mailed. That the sender obeys this check, and clears the note only if the relay didn't take the mail, is only tested.
+- A check just before sending refuses a mail if sending is paused or its round has closed, or if its person isn't active, or has responded or been mailed in that round. It passes any other, and notes it as mailed. That the sender obeys this check, and clears the note only if the relay didn't take the mail, is only tested.
+- A pause is set to last at least a minute. That each mail in doubt starts one, and so the limit of ten, is only tested.
 
 **Proved of the page** (site/src/per_response.stet): a score per response is rounded to the nearest tenth, with halves rounded up. Choosing the figures to divide, and writing and comparing the answer, are only tested.
 

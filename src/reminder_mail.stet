@@ -29,29 +29,41 @@ pub fn queue(edit tx: Tx, member_id: Str, round: Int) {
   Mails {}.add(edit tx, member_id, Reminder { member_id, round })
 }
 
+// A mail that may or may not have gone isn't sent again, so the rest are held back for a while. A
+// shorter fault then loses only those that were already on their way.
+const pause_length = 1m
+const most_on_their_way = 8
+
 // Runs until the server stops. `account_mail.send_links` logs what's wrong with the settings.
 pub fn send_queued() {
   (mailer, site_url) = account_mail.read_settings() catch _ { return }
 
   // A manager can't ask a second time, so a mail is tried for as long as it's wanted.
-  options = jobs.Options { give_up: :not_ever }
+  options = jobs.Options { give_up: :not_ever, max_concurrent: most_on_their_way }
   Mails {}.run_calls(database, :one_peer, job => send(mailer, site_url, job.value), options)
 }
 
 // If this fails, it's called again later.
 fn send(mailer: Mailer, site_url: Href, reminder: Reminder) {
+  // An earlier try handed it over and never finished, as when the server stopped just then.
+  if is_mailed(database.state(), reminder) {
+    record_doubt("its last try was cut short")
+    return
+  }
+
   if not is_wanted(database.state(), database.members(), reminder) { return }
+  put_off_if_paused()
   message = compose(mailer.sender, site_url, reminder)
 
   // The relay is sent the mail's last line only once that has been recorded. So a crash or a lost
   // answer at that moment may lose the mail, but can't repeat it.
   verdict = mail.try_send_smtp_if(mailer.relay, "", message, () => {
-    database.change(rules.no_caller(), (db, tx) => hand_over(edit db, tx.members, reminder))
+    database.change(rules.no_caller(), (db, tx) => hand_over(edit db, tx.members, reminder, tx.now))
   })
 
   if verdict is :done(_) { return }
   if verdict is :outcome_unknown(e) {
-    logging.warn("a reminder may not have gone, and won't be sent again: {e}")
+    record_doubt("{e}")
     return
   }
 
@@ -60,7 +72,26 @@ fn send(mailer: Mailer, site_url: Href, reminder: Reminder) {
     database.change(rules.no_caller(), (db, _) => take_back(edit db, reminder))
   }
 
+  put_off_if_paused()
   jobs.require_sent(verdict)
+}
+
+// The pause is saved before this try ends, so no other mail can take its place first.
+fn record_doubt(reason: LogLine) {
+  logging.warn("a reminder may not have gone, and won't be sent again: {reason}")
+  database.change(rules.no_caller(), (db, tx) => pause(edit db, tx.now))
+}
+
+fn pause(edit db: State, now: Moment) {
+  claim db.mail_paused_until >= now + 1m
+  claim identical(db, State { ..old db, mail_paused_until: db.mail_paused_until })
+
+  db.mail_paused_until = now + pause_length
+}
+
+fn put_off_if_paused() {
+  left = database.state().mail_paused_until - Clock.now()
+  if left > 0s { fail jobs.again_in(left) }
 }
 
 fn is_mailed(db: State, reminder: Reminder) -> Bool {
@@ -76,16 +107,17 @@ fn is_wanted(db: State, accounts: members.Members, reminder: Reminder) -> Bool {
 }
 
 // Returns whether the mail may go. It asks afresh, since the relay may have been slow to answer.
-fn hand_over(edit db: State, accounts: members.Members, reminder: Reminder) -> Bool {
+fn hand_over(edit db: State, accounts: members.Members, reminder: Reminder, now: Moment) -> Bool {
   spec id = reminder.member_id
   spec round = reminder.round
   spec is_pestering = (old db).mailed.row(id) == round or access.has_responded(old db, id)
-  claim result == (round == (old db).open_round() and is_active(accounts, id) and not is_pestering)
+  spec is_due = round == (old db).open_round() and now >= (old db).mail_paused_until
+  claim result == (is_due and is_active(accounts, id) and not is_pestering)
   claim if result { db.mailed.row(id) == round }
   claim db.mailed.differs_only_at((old db).mailed, id)
   claim identical(db, State { ..old db, mailed: db.mailed })
 
-  if not is_wanted(db, accounts, reminder) { return false }
+  if now < db.mail_paused_until or not is_wanted(db, accounts, reminder) { return false }
   db.mailed.put(reminder.member_id, reminder.round)
   true
 }

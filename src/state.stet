@@ -126,6 +126,9 @@ pub type State {
   // By user id, the last round in which the relay was handed their reminder. No query may read
   // this, since it tells who hadn't responded.
   pub mailed: store.Table<Text, Int> = store.Table(),
+
+  // No reminder is handed to the relay before this. No query may read it either.
+  pub mail_paused_until: Moment = Moment.epoch(),
 }
 
 pub State is store.Tables
@@ -219,7 +222,7 @@ pub State is saved_state.Stored {
   // nothing is saved.
   fn rules(before: State, after: State, edit tx: saved_state.Tx) {
     // A new table won't compile until it's listed here. Give it a rule, or write `name: _`.
-    State { club, names, sponsors, features, responses, closed_rounds, reminders, mailed: _ } =
+    State { club, names, sponsors, features, responses, closed_rounds, reminders, mailed: _, mail_paused_until: _ } =
       after
     is_manager = tx.role >= Role.manager.rank()
 
