@@ -234,6 +234,18 @@ test "the purse doesn't call the points spent while a field refuses its entry" w
   })
 }
 
+test "Enter saves a blank points field as 0" with test_tabs {
+  play(() => {
+    (_, di) = (open_gym(), joined("di"))
+    tab = di.open_tab("/respond")
+    fill_in(tab, [("Showers", 5, 20), ("Music", 5, 0)])
+    tab.type("Points for Music", "")
+    tab.press_in("Points for Music", "enter")
+    expect saved_marks(di) == [("Showers", 5, 20), ("Music", 5, 0)]
+    expect not tab.has_text(css("body"), "This is required")
+  })
+}
+
 table Key    | typed: Str {
   zero       | "0"
   five       | "5"
