@@ -259,10 +259,13 @@ table Key    | typed: Str {
 }
 
 type Keys = List<Key> where it.size <= 3
+type Sending = click | enter_there | enter_elsewhere
 
-test "the purse says that all is spent just when the points can be saved" (
+test "the purse says that all is spent just when the points can be saved, however they're sent" (
   keys: Keys,
   leaves_five: Bool,
+  reloads: Bool,
+  sending: Sending,
 ) with test_tabs {
   set_time_limit(2m)
   play(() => {
@@ -270,11 +273,17 @@ test "the purse says that all is spent just when the points can be saved" (
     tab = meg.open_tab("/respond")
     fill_in(tab, [("Showers", 2, if leaves_five { 15 } else { 20 }), ("Music", 1, 0)])
     tab.type("Points for Music", keys.map(it => it.typed).join(""))
+    if reloads { tab.reload() }
     says_spent = tab.is_visible("All 20 points spent")
 
     // If five are left, an entry that's refused gets one of the other messages.
     expect not (leaves_five and tab.is_visible("Check your points"))
-    if tab.is_enabled("Save response") { tab.click("Save response") }
+    match sending {
+      :click => if tab.is_enabled("Save response") { tab.click("Save response") }
+      :enter_there => tab.press_in("Points for Music", "enter")
+      :enter_elsewhere => tab.press_in("Points for Showers", "enter")
+    }
+
     expect says_spent == (not saved_marks(meg).is_empty())
   })
 }
