@@ -80,7 +80,7 @@ The rest:
 - A score per response is written to one decimal, with halves rounded up. It's compared, as written, with the round just before, if the feature was rated and not retired when that closed. A closed round's list keeps its comparisons.
 - A feature's history has a row for each round in which it has ratings, newest first.
 - Results are called early while the open round has some responses, but fewer than half of the last round's.
-- While a points field holds an entry that it refuses, the purse says "Check your points" in place of "All 20 points spent", and Save only points out that field. A blank field counts as 0.
+- While a points field holds an entry that it refuses, the purse says "Check your points" in place of "All 20 points spent", and Save only points out that field. A blank field counts as 0, however the form is sent.
 - On the chart, features with the same figures share a dot ("Sauna and 1 more"), an unrated one has none, and every dot is at its exact figures. A name is shown only if its dot's number can be read, and there's room for it nearer to that dot than to any other such dot.
 - A long name wraps to fit the screen, even if it has no space. In the header, the club's name is cut short after two lines.
 - A new club is called "Our club", and anyone can join it. Making it invitation only also stops anyone who is partway through joining.

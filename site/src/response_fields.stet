@@ -17,6 +17,10 @@ pub fn has_refused_points(line: Draft<Line>) -> Bool {
   line.points.value() is none and not line.points.text().is_blank()
 }
 
+pub fn zero_if_blank(edit line: Draft<Line>) {
+  if line.points.text().is_blank() { line.points.set(0) }
+}
+
 // One feature's rating and points. `left` is how many points the member hasn't spent, and
 // `children` goes under the name.
 pub view LineFields(edit line: Draft<Line>, left: Int, children: view()) {
@@ -82,7 +86,7 @@ pub view LineFields(edit line: Draft<Line>, left: Int, children: view()) {
         inputmode="numeric"
         aria-label="Points for {@name}"
         value={edit @line.points}
-        on.blur={if @line.points.text().is_blank() { @line.points.set(0) }}
+        on.blur={zero_if_blank(edit @line)}
       />
       <button
         type="button"

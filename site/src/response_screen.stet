@@ -17,7 +17,7 @@ import ../../src/responses { MyResponse }
 import ../../src/sheet { Sheet }
 import ./layout { Shell }
 import ./repair_news { is_fixed_since_rated }
-import ./response_fields { LineFields, Purse, has_refused_points, typed_points }
+import ./response_fields { LineFields, Purse, has_refused_points, typed_points, zero_if_blank }
 import ./round_notices { earlier_round }
 
 view ResponseScreen() at "/respond" in Shell {
@@ -199,6 +199,8 @@ view ResponseForm(mine: MyResponse, listed: List<Feature>) {
     edits={edit @draft}
     key={1}
     on.submit={
+      for edit line in @draft.lines { zero_if_blank(edit line) }
+
       // This comes first, so that one stop serves if Stet also stops the form as it's read.
       meant = @known_round
       tell_of_changes(meant, mine)
