@@ -49,7 +49,7 @@ Upgrades:
 
 ## Other rules
 The owner has settled these:
-- A manager may retire any feature, and edit any description.
+- A manager may retire any feature, and edit any description. But for a feature that has no ratings, the Features screen offers "Delete" in place of "Retire".
 - There's one response for each account, a manager's included. The app can't tell who is behind an address.
 - A disabled member can't sign in, and their response keeps counting until its round closes.
 - A lost reminder is better than a second copy. One that may or may not have gone isn't sent again, and its row still reads "Reminded".

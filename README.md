@@ -27,12 +27,13 @@ Starting a round sends no mail. On the People screen, a manager can choose "Remi
 ## What a manager should know
 - **A round with one response shows that whole response,** though not whose it is. Once the round has closed it stays on show, even if that member withdraws. So wait for more before you start another.
 - A feature that has ratings in a closed round can never be renamed or deleted, only retired.
-- You can retire any feature, even the top one. Members who save while it's retired lose their rating and points for it, so it may come back with a lower score.
+- You can retire any feature that has ratings, even the top one, and delete one that has none. Members who save while it's retired lose their rating and points for it, so it may come back with a lower score.
 - Ratings stay when you edit a description, so don't change what it means.
 - Each account has one response, including yours. The app can't tell who is behind an address, so someone with several addresses has several says. Making the club invitation only leaves that up to the managers.
 - A disabled member's response keeps counting until its round closes, and they can't sign in to change or withdraw it.
 - Only people who have signed in see the totals, but those change with each save. Someone who watches them could work out what a member said, so don't promise secrecy.
 - Whoever can read the relay's log or the sender's mailbox can see who was mailed a reminder, and so work out who had responded.
+- An invitation's link lasts a week, and its row goes on reading "Invited" after that. Inviting that person again sends a new link and sets their role afresh, so choose it again if they're to be a manager.
 - When you disable or demote a manager, each invitation that they last gave the role of manager becomes an invitation to be a member. Someone who has already accepted stays a manager, so look over the People screen.
 - Go by the score for what to fix first. A label only names a quarter of the chart, by the plain average, so a Real problem can score 0, and a Minor gripe can top the list.
 

@@ -67,6 +67,24 @@ fn restart_if(is_wanted: Bool) {
   start([])
 }
 
+test "a link lasts a week, and inviting again sends a new one and sets the role afresh" {
+  play(() => {
+    code = invite(signed_in("meg"), "di", :manager)
+    if each(true, false) {
+      wait(167h)
+      expect accept(code) succeeds
+      return
+    }
+
+    wait(169h)
+    meg = signed_in("meg")
+    expect accept(code) fails _
+    expect meg.send(Server.people.list()).count(it => it.is_invited) == 1
+    accept(invite(meg, "di", :member))
+    expect listed_role(meg, "di") == Role.member
+  })
+}
+
 test "only the removed manager's invitations lose their role, and every link works" with test_tabs {
   (removal, restarts): (Removal, Bool) = (each(:disable, :demote), each(false, true))
   play(() => {
