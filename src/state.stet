@@ -222,8 +222,18 @@ pub State is saved_state.Stored {
   // nothing is saved.
   fn rules(before: State, after: State, edit tx: saved_state.Tx) {
     // A new table won't compile until it's listed here. Give it a rule, or write `name: _`.
-    State { club, names, sponsors, features, responses, closed_rounds, reminders, mailed: _, mail_paused_until: _ } =
-      after
+    State {
+      club,
+      names,
+      sponsors,
+      features,
+      responses,
+      closed_rounds,
+      reminders,
+      mailed: _,
+      mail_paused_until: _,
+    } = after
+
     is_manager = tx.role >= Role.manager.rank()
 
     only_own_name = names.all_changes(before.names, (member_id, _, _) => member_id == tx.user_id)
