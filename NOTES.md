@@ -68,7 +68,7 @@ The rest:
 - A manager can mark a repair planned, under way or fixed, with a note of up to 500 characters. That never changes a score. Members who rated it before it was fixed are asked to look again, until they next save.
 - If a member's saved answers or the list of features have changed since they typed, their first Save is stopped and says why, also after a reload or on reopening the form. A new description or news of a repair doesn't stop it.
 - A feature that goes leaves an open form, and its points come back. If one that they'd filled in is renamed or goes while the form is closed, all their unsaved entries are left out of it, and quoted above it.
-- If an outage leaves a request in doubt, asking again is a new request. The page may stop that press once, and says that it wasn't sent. The next press is carried out.
+- If an outage leaves a request in doubt, asking again is a new request. The page may stop that press once, and says that it wasn't sent. The next press is carried out. A form whose saved value has changed is stopped for that first.
 - If the reply to a Save comes after its round has closed or it has been withdrawn, the page says that in place of "counted". Likewise for "Remind everyone", if someone active is no longer marked.
 - Starting a round is refused if the one that was open when the manager was asked to confirm has since closed.
 - A response from an earlier round fills in its member's form, and the front page asks them to respond again. Saving it counts, even unchanged. Until then, a feature's page doesn't show their own part.

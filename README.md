@@ -27,7 +27,7 @@ Starting a round sends no mail. On the People screen, a manager can choose "Remi
 ## What a manager should know
 - **A round with one response shows that whole response,** though not whose it is. Once the round has closed it stays on show, even if that member withdraws. So wait for more before you start another.
 - A feature that has ratings in a closed round can never be renamed or deleted, only retired.
-- You can retire any feature that has ratings, even the top one, and delete one that has none. Members who save while it's retired lose their rating and points for it, so it may come back with a lower score.
+- You can retire any feature that has ratings, even the top one. Members who save while it's retired lose their rating and points for it, so it may come back with a lower score. A feature with no ratings offers "Delete" instead.
 - Ratings stay when you edit a description, so don't change what it means.
 - Each account has one response, including yours. The app can't tell who is behind an address, so someone with several addresses has several says. Making the club invitation only leaves that up to the managers.
 - A disabled member's response keeps counting until its round closes, and they can't sign in to change or withdraw it.
