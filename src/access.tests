@@ -1,13 +1,14 @@
 import server/access_test { Customer }
 import server/scenarios { TestClient, anonymous, wait }
 import server/two_worlds
-import ./account { joined, signed_in }
-import ./features { feature_named, remove, rename, retire }
+import ./helpers {
+  Mark, feature_named, id_of, invited, joined, open_gym, reminded, remove, rename, respond, retire,
+  saving, send_reminder, signed_in, start_round,
+}
 import ./main { play }
-import ./people { id_of, invited }
-import ./reminders { reminded, send_reminder }
-import ./responses { Mark, open_gym, respond, saving }
-import ./rounds { start_round }
+import ./people
+import ./reminders
+import ./rounds
 
 // This fails if a member can see or change what's another's, or use what's only for managers. It
 // finds each export by itself.

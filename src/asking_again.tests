@@ -1,16 +1,16 @@
 // Asking for the same thing again, after an outage has left the first try in doubt.
-import calls { Seen }
 import test_tabs { BrowserTab, css }
 import server/scenarios { TestClient, becomes_true, checkpoint, wait }
-import ./account { joined }
 import ./club
-import ./features { feature_named, post_stage, remove, rename, retire }
+import ./features
+import ./helpers {
+  bring_back, confirm_everyone, feature_named, fill_in, first_round, id_of, joined, mailed,
+  name_club, post_stage, reminded, remove, rename, retire, saved_marks, start_round, totals,
+  withdraw_response,
+}
 import ./main { play }
-import ./people { id_of }
-import ./reminders { mailed, name_club, reminded }
-import ./responses { fill_in, saved_marks, withdraw_response }
+import ./people
 import ./results
-import ./rounds { first_round, start_round, totals }
 
 with scenarios, test_tabs
 
@@ -40,11 +40,11 @@ test "after a lost reply, reminding everyone works in the next round, and for a 
     wait(5s)
 
     since = checkpoint()
-    for step in ["Remind everyone", "Send reminders"] { tab.click(step) }
+    confirm_everyone(tab)
     if says_not_sent(tab) {
       expect not tab.is_visible(everyone_reminded)
       wait(1s)
-      for step in ["Remind everyone", "Send reminders"] { tab.click(step) }
+      confirm_everyone(tab)
     }
 
     expect tab.is_visible(everyone_reminded)
@@ -186,7 +186,7 @@ fn Request.undo(self, meg: TestClient) {
     :move => meg.send(
       Server.features.move(feature_named(meg, "Parking").id, feature_named(meg, "Music").id)
     )
-    :retire => meg.send(Server.features.set_retired(Seen.of(feature_named(meg, "Music")), false))
+    :retire => bring_back(meg, "Music")
     :bring_back => retire(meg, "Music")
     :post_news => post_stage(meg, "Showers", :no_plans)
     :name_club => name_club(meg, "Our club")

@@ -2,11 +2,8 @@
 import test_tabs { BoundingBox, css }
 import server/scenarios
 import ../share/scale { Points, Rating }
-import ./account { joined, signed_in }
-import ./features { add_feature }
+import ./helpers { Mark, add_feature, joined, respond, signed_in, start_round }
 import ./main { play }
-import ./responses { Mark, respond }
-import ./rounds { start_round }
 
 with scenarios, test_tabs
 

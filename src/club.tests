@@ -1,9 +1,10 @@
 import tasks
 import test_tabs { open_tab }
 import server/scenarios { anonymous, checkpoint }
-import ./account { join_by_form, joined, mailed_code, post_join, signed_in }
+import ./account
+import ./helpers { invited, join_by_form, joined, mailed_code, post_join, signed_in }
 import ./main { play }
-import ./people { invited }
+import ./people
 
 with scenarios
 

@@ -1,12 +1,11 @@
 // Whether a repair helped, going by one round against another.
-import calls { Seen }
 import test_tabs { BrowserTab, css }
-import server/scenarios { TestClient }
-import ./account { joined }
-import ./features { feature_named, retire }
+import server/scenarios
+import ./helpers {
+  Members, bring_back, first_round, joined, open_feature, respond, retire, saved_marks, start_round,
+  withdraw_response,
+}
 import ./main { play }
-import ./responses { respond, saved_marks, withdraw_response }
-import ./rounds { Members, first_round, start_round }
 
 with scenarios, test_tabs
 
@@ -49,7 +48,7 @@ test "a feature isn't compared if it was unrated or retired as the round before 
     withdraw_response(bo)
     retire(meg, "Parking")
     start_round(meg)
-    meg.send(Server.features.set_retired(Seen.of(feature_named(meg, "Parking")), false))
+    bring_back(meg, "Parking")
     respond(bo, [("Music", 2, 20), ("Parking", 1, 0)])
     expect bo.open_tab("/").texts(css(".comparison")) == ["60.0 per response", "0.0 per response"]
   })
@@ -76,10 +75,6 @@ test "an empty round links to the last one, even if there's nothing to rate" {
     tab = meg.open_tab("/")
     expect tab.is_visible("List your features") and tab.is_visible("See the results of Round 1")
   })
-}
-
-fn open_feature(member: TestClient, name: Str) -> BrowserTab {
-  member.open_tab("/results/{feature_named(member, name).id}")
 }
 
 fn history(tab: BrowserTab) -> List<Text> {

@@ -1,35 +1,14 @@
 import test_tabs { css }
-import server/scenarios { TestClient, anonymous, wait }
-import ./account { joined, signed_in }
+import server/scenarios { anonymous, wait }
+import ./helpers {
+  add_feature, feature_named, joined, open_feature, open_gym, post_stage, remove, rename, respond,
+  retire, saved_marks, saving, signed_in, surveyed_gym,
+}
 import ./main { play }
-import ./responses { open_gym, respond, saved_marks, saving }
-import ./results { surveyed_gym }
+import ./responses
+import ./results
 
 with scenarios
-
-pub fn add_feature(manager: TestClient, name: FeatureName) -> Text {
-  manager.send(Server.features.add(Wording { name }))
-}
-
-pub fn feature_named(member: TestClient, name: Str) -> Feature {
-  listed = member.send(Server.features.list())
-  listed.first_where(it => it.wording.name == name) else panic("it isn't listed")
-}
-
-pub fn retire(manager: TestClient, name: Str) {
-  manager.send(Server.features.set_retired(Seen.of(feature_named(manager, name)), true))
-}
-
-pub fn rename(manager: TestClient, name: Str, new_name: FeatureName) {
-  feature = feature_named(manager, name)
-  _ = manager.send(Server.features.reword(feature.id, Edit.of(feature.wording, Wording {
-    name: new_name,
-  })))
-}
-
-pub fn remove(manager: TestClient, name: Str) {
-  manager.send(Server.features.delete(Seen.of(feature_named(manager, name))))
-}
 
 test "a manager lists features, but not the same one twice" with test_tabs {
   play(() => {
@@ -118,7 +97,7 @@ test "news of a repair changes no score, and asks only those who rated it to loo
   play(() => {
     (meg, ann) = surveyed_gym()
     wait(1h)
-    office = meg.open_tab("/results/{feature_named(meg, "Showers").id}")
+    office = open_feature(meg, "Showers")
     office.click("Post news")
     office.type("Repair", "Fixed")
     office.type("Note for members", "New boiler.")
@@ -192,11 +171,6 @@ test "a rated feature's description can be edited, which changes nothing else" {
     expect meg.send(Server.features.list())
       == before.map(it => if it == music { Feature { ..it, wording } } else { it })
   })
-}
-
-pub fn post_stage(manager: TestClient, name: Str, stage: Stage) {
-  feature = feature_named(manager, name)
-  _ = manager.send(Server.features.post_news(feature.id, Edit.of(feature.news, News { stage })))
 }
 
 test "nobody is asked to look again until the repair is done" with test_tabs {

@@ -2,26 +2,14 @@
 import calls { ExportCall }
 import tasks
 import test_tabs { css }
-import server/scenarios { TestClient, anonymous, checkpoint, kill, start, wait }
-import ./account { mailed_code, signed_in }
+import server/scenarios { TestClient, wait }
+import ./helpers { accept, id_of, invite, invited, restart_if, restart_server, signed_in }
 import ./main { play, play_in }
-import ./people { id_of, invited }
-import ./reset
-import ./roles { Role }
+import ./people
 import ./results
+import ./roles { Role }
 
 with scenarios
-
-// Returns the code in their link.
-fn invite(manager: TestClient, name: Str, role: Role) -> Text {
-  since = checkpoint()
-  manager.send(Server.people.invite(name, "{name}@example.com", role))
-  mailed_code(name, since)
-}
-
-fn accept(code: Str) {
-  anonymous().send(Server.reset.set_password(code, "a-password"))
-}
 
 type Removal = disable | demote
 
@@ -59,12 +47,6 @@ fn may_manage(name: Str) -> Bool {
   }
 
   true
-}
-
-fn restart_if(is_wanted: Bool) {
-  if not is_wanted { return }
-  kill()
-  start([])
 }
 
 test "a link lasts a week, and inviting again sends a new one and sets the role afresh" {
@@ -291,10 +273,7 @@ fn Model.take_step(edit self, step: Step) {
       accept(@accounts[at].code.take() else return)
       @accounts[at].is_invited = false
     }
-    :restart => {
-      kill()
-      start([])
-    }
+    :restart => restart_server()
   }
 
   @compare()

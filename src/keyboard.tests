@@ -1,10 +1,8 @@
 // Filling in a response with no mouse.
 import test_tabs { BrowserTab, css }
 import server/scenarios { TestClient }
-import ./account { joined }
-import ./features { add_feature }
+import ./helpers { add_feature, joined, open_gym, respond }
 import ./main { play }
-import ./responses { open_gym, respond }
 
 with scenarios, test_tabs
 

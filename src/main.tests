@@ -3,13 +3,12 @@
 import calls { Seen }
 import tasks
 import test_tabs { css }
-import server/scenarios { kill, start, wait }
-import ./account { joined }
-import ./features { feature_named, remove, rename, retire }
-import ./people { invited }
-import ./responses { Mark, fill_in, open_gym, respond, saved_marks, saving }
-import ./results { surveyed_gym }
-import ./rounds { first_round, starting, totals }
+import server/scenarios { wait }
+import ./features
+import ./helpers {
+  Mark, feature_named, fill_in, first_round, invited, joined, open_gym, remove, rename, respond,
+  restart_server, retire, saved_marks, saving, starting, surveyed_gym, totals,
+}
 
 // Starts the server, on a disk that has `files`, and runs a scene.
 fn play_on(files: [(Str, [u8])], scene: fn()) {
@@ -178,8 +177,7 @@ test "neither disabling a critic nor a restart changes the results" with scenari
     before = meg.send(Server.results.all())
     meg.send(Server.people.set_disabled(di_id, true))
     expect meg.send(Server.people.withdraw(di_id)) fails _
-    kill()
-    start([])
+    restart_server()
     expect meg.send(Server.results.all()) == before and before.entries[0].tally.score == 84
   })
 }

@@ -2,13 +2,12 @@
 import calls { Edit }
 import test_tabs { BrowserTab, css }
 import server/scenarios { TestClient, anonymous, becomes_true, wait }
-import ./account { joined, signed_in }
-import ./club { Settings }
-import ./features { News, Wording, add_feature, feature_named, retire }
+import ./features { News, Wording }
+import ./helpers {
+  add_feature, feature_named, joined, name_club, respond, retire, signed_in, start_round,
+}
 import ./main { play }
 import ./people
-import ./responses { respond }
-import ./rounds { start_round }
 
 with scenarios, test_tabs
 
@@ -34,8 +33,7 @@ test "no screen is too wide, with every text as long as it may be and in one wor
   (name, unrated) = ("W".repeat(40), "M".repeat(40))
   play(() => {
     meg = signed_in("meg")
-    club = meg.send(Server.club.settings())
-    _ = meg.send(Server.club.update(Edit.of(club, Settings { ..club, name })))
+    name_club(meg, name)
     meg.send(Server.people.invite("W".repeat(100), "{"w".repeat(64)}@example.com", :member))
     id = meg.send(Server.features.add(Wording { name, description: "W".repeat(140) }))
     for other in [unrated, "Music"] { _ = add_feature(meg, other) }

@@ -1,15 +1,14 @@
 // What becomes of a reminder between a manager's asking and the relay's taking it.
 import server/scenarios {
-  Reply, checkpoint, close, kill, listen_at, set_peer, start, stored_rows, wait, write_bytes,
+  Reply, checkpoint, close, listen_at, set_peer, start, stored_rows, wait, write_bytes,
 }
-import ./account { signed_in }
+import ./helpers {
+  Gym, club_of, id_of, mailed, name_club, reminded, respond, restart_if, restart_server,
+  second_round, send_reminder, signed_in, start_round, subjects,
+}
 import ./main { play }
-import ./people { id_of }
-import ./reminders {
-  Gym, club_of, mailed, name_club, reminded, second_round, send_reminder, subjects,
-}
-import ./responses { respond }
-import ./rounds { start_round }
+import ./people
+import ./reminders
 
 with scenarios
 
@@ -25,8 +24,7 @@ test "a mail goes once the relay is back, even after a restart or a week" {
     set_peer("smtp", :down)
     send_reminder(meg, "cy")
     expect mailed(since) == [] and reminded(meg) == ["cy"]
-    kill()
-    start([])
+    restart_server()
     wait(each(1m, 168h))
     bring_relay_back()
     expect mailed(since) == ["cy"]
@@ -76,11 +74,7 @@ test "a mail that the relay takes and never confirms isn't repeated, even after 
     set_peer("smtp", each(:drop, :stall))
     send_reminder(meg, "cy")
     expect mailed(since) == ["cy"]
-    if each(false, true) {
-      kill()
-      start([])
-    }
-
+    restart_if(each(false, true))
     wait(1h)
     bring_relay_back()
     expect mailed(since) == ["cy"]
@@ -127,10 +121,7 @@ test "after any doubt the rest wait a minute and then go, so a short fault loses
 
     // A silent relay is given ten minutes to answer.
     if doubt is :silence { wait(Duration.from_ms(1000 * (605 - seconds))) }
-    if doubt is :crash or restarts {
-      kill()
-      start([])
-    }
+    restart_if(doubt is :crash or restarts)
 
     // Nothing gets round the pause, not even a reminder that's asked for during it.
     paused = checkpoint()

@@ -1,70 +1,14 @@
-import calls { Edit }
 import tasks
-import server/scenarios {
-  Checkpoint, TestClient, anonymous, checkpoint, kill, set_peer, start, stored_rows, wait,
+import server/scenarios { anonymous, checkpoint, set_peer, start, stored_rows, wait }
+import ./helpers {
+  Gym, club_of, id_of, mailed, name_club, reminded, respond, restart_server, retire, second_round,
+  send_reminder, signed_in, start_round, subjects, withdraw_response,
 }
-import ./account { signed_in }
-import ./club { Settings }
 import ./main { play, play_in }
-import ./people { id_of, invited }
-import ./features { retire }
-import ./responses { open_gym, respond, withdraw_response }
-import ./rounds { start_round }
+import ./people
 import ./results
 
 with scenarios
-
-// Meg and Max are managers. Di is only invited, and Ed is disabled. `since` is when Round 2 opened.
-pub data Gym {
-  meg: TestClient,
-  max: TestClient,
-  ann: TestClient,
-  bo: TestClient,
-  cy: TestClient,
-  since: Checkpoint,
-}
-
-// Ann and Bo responded in Round 1, and Round 2 has just started.
-pub fn second_round() -> Gym {
-  (meg, max) = (open_gym(), invited("max", :manager).0)
-  (ann, bo, cy) = (invited("ann").0, invited("bo").0, invited("cy").0)
-  meg.send(Server.people.set_disabled(invited("ed").1, true))
-  meg.send(Server.people.invite("di", "di@example.com", :member))
-  respond(ann, [("Showers", 1, 12), ("Parking", 3, 8)])
-  respond(bo, [("Music", 2, 20)])
-  wait(1m)
-  since = checkpoint()
-  start_round(meg)
-  Gym { meg, max, ann, bo, cy, since }
-}
-
-pub fn send_reminder(manager: TestClient, name: Str) {
-  manager.send(Server.reminders.remind(id_of(manager, name)))
-}
-
-// Waits for the mail that's on its way, and returns a name for each one, in alphabetical order.
-pub fn mailed(since: Checkpoint) -> List<Text> {
-  wait(1m)
-  since.outgoing_calls("MAIL")
-    .map(it => Text(it.text.strip_prefix("MAIL ")?.cut('@').0 else ""))
-    .sorted()
-}
-
-pub fn subjects(since: Checkpoint) -> List<Text> {
-  wait(1m)
-  since.outgoing_calls("MAIL").map(it => it.header("subject"))
-}
-
-// Those whom this manager is shown as reminded, in alphabetical order.
-pub fn reminded(manager: TestClient) -> List<Text> {
-  everyone = manager.send(Server.people.list())
-  everyone.filter(it => it.is_reminded).map(it => Text(it.email.cut('@').0)).sorted()
-}
-
-pub fn name_club(manager: TestClient, name: state.ClubName) {
-  seen = manager.send(Server.club.settings())
-  _ = manager.send(Server.club.update(Edit.of(seen, Settings { ..seen, name })))
-}
 
 test "a reminder mails one person, is remembered, and changes no response or result" {
   play(() => {
@@ -80,8 +24,7 @@ test "a reminder mails one person, is remembered, and changes no response or res
       "https://app.example/respond",
     ]
 
-    kill()
-    start([])
+    restart_server()
     expect reminded(meg) == ["ann"] and reminded(max) == ["ann"]
     send_reminder(max, "ann")
     expect mailed(since) == ["ann"]
@@ -191,18 +134,6 @@ test "reminding everyone mails each active person once, whoever else is remindin
     expect reminded(meg) == ["ann", "bo", "cy", "max", "meg"]
     expect stored_rows("responses") == responses and meg.send(Server.results.all()) == results
   })
-}
-
-// Opens a club of this many active people, and returns their names in alphabetical order.
-pub fn club_of(size: Int) -> List<Text> {
-  _ = open_gym()
-  var names: List<Text> = ["meg"]
-  for i in 1..size {
-    names.push("member{i}")
-    _ = invited(names[i])
-  }
-
-  names.sorted()
 }
 
 test "a club of 200 is sent 200 mails, each with one address, even after an outage" {

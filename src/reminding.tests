@@ -1,15 +1,12 @@
 // Reminding from the People screen, whose rows are Ann, Bo, Cy, Di, Ed, Meg and Max.
 import test_tabs { BrowserTab, css, open_tab }
-import server/scenarios { anonymous, becomes_true, checkpoint, kill, start, wait }
-import ./account { mailed_code, sign_in_by_form, signed_in }
-import ./features { retire }
+import server/scenarios { becomes_true, checkpoint, start }
+import ./helpers {
+  Gym, accept, confirm_everyone, invited, mailed, mailed_code, reminded, respond, restart_server,
+  retire, second_round, sign_in_by_form, signed_in, start_round,
+}
 import ./main { play }
-import ./people { invited }
-import ./reminders { Gym, mailed, reminded, second_round }
-import ./responses { respond }
-import ./rounds { start_round }
 import ./results
-import ./reset
 
 with scenarios, test_tabs
 
@@ -20,11 +17,6 @@ fn offers(tab: BrowserTab) -> Text {
 
 const untouched = "Remind Remind Remind - - Remind Remind"
 const only_ann = "Reminded Remind Remind - - Remind Remind"
-
-fn confirm_everyone(tab: BrowserTab) {
-  tab.click("Remind everyone")
-  tab.click("Send reminders")
-}
 
 test "a row reads Reminded for every manager until the next round, even if no mail went" {
   play(() => {
@@ -37,8 +29,7 @@ test "a row reads Reminded for every manager until the next round, even if no ma
     expect becomes_true(10s, () => tabs.all(tab => offers(tab) == only_ann))
     expect mailed(since).size == if has_responded { 0 } else { 1 }
 
-    kill()
-    start([])
+    restart_server()
     for tab in tabs { tab.reload() }
     expect tabs.all(tab => offers(tab) == only_ann)
     start_round(meg)
@@ -107,7 +98,7 @@ test "reminding everyone asks first, ignores the search, and leaves out who acce
     expect becomes_true(5s, () => offers(tab) == "Reminded Reminded Reminded Reminded Reminded")
     expect tab.count(css("tbody tr")) == 7
 
-    anonymous().send(Server.reset.set_password(mailed_code("di", first), "a-password"))
+    accept(mailed_code("di", first))
     expect becomes_true(10s, () => tab.is_visible("Remind di@example.com"))
     expect not tab.overflows_horizontally(css("html, main"))
     expect tab.bounding_boxes(css("main button")).all(it => it.x + it.width <= 390.0)

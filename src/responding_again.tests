@@ -1,12 +1,14 @@
 // A member's response, once the round that it was saved in has closed.
 import test_tabs { css }
 import server/scenarios { wait }
-import ./account { joined }
-import ./features { add_feature, feature_named, post_stage, retire }
+import ./helpers {
+  Members, add_feature, fill_in, first_round, joined, open_feature, post_stage, respond, retire,
+  saved_marks, start_round, totals,
+}
 import ./main { play }
-import ./responses { fill_in, respond, saved_marks }
+import ./responses
 import ./results
-import ./rounds { Members, first_round, start_round, totals }
+import ./rounds
 
 with scenarios, test_tabs
 
@@ -15,7 +17,7 @@ test "a member is asked again, and their filled-in form counts only once it's sa
     Members { meg, ann, bo, cy } = first_round()
     start_round(meg)
     expect not meg.open_tab("/").is_visible("Respond again")
-    tab = ann.open_tab("/results/{feature_named(ann, "Showers").id}")
+    tab = open_feature(ann, "Showers")
     expect not tab.has_text(css("main"), "That adds")
     tab.click("Results")
     expect tab.has_text(css("main"), "Your response is from Round 1. Please respond again")

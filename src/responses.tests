@@ -1,47 +1,11 @@
 import calls { ExportCall }
-import test_tabs { BrowserTab, css }
-import server/scenarios { TestClient, anonymous, wait }
-import ../share/scale { Points, Rating, rating_word }
-import ./account { joined, signed_in }
-import ./features { add_feature, retire }
+import test_tabs { css }
+import server/scenarios { anonymous, wait }
+import ../share/scale { Points }
+import ./helpers { Mark, fill_in, joined, open_gym, respond, retire, saved_marks, saving }
 import ./main { play }
 
 with scenarios
-
-// A feature's name, with a rating and points for it.
-pub type Mark = (Text, Rating, Points)
-
-// Lists four features, and returns the manager.
-pub fn open_gym() -> TestClient {
-  meg = signed_in("meg")
-  for name in ["Showers", "Parking", "Music", "Hours"] { _ = add_feature(meg, name) }
-  meg
-}
-
-// The call that the member's page would make to save just these marks.
-pub fn saving(member: TestClient, marks: [Mark]) -> ExportCall<Sheet> {
-  seen = member.send(Server.responses.mine())
-  lines = seen.sheet.lines.map(line => {
-    mark = marks.first_where(it => it.0 == line.name)
-    Line { ..line, rating: mark.map(it => it.1), points: mark.map(it => it.2) else 0 }
-  })
-
-  Server.responses.save(seen.open_round, Edit.of(seen.sheet, Sheet { lines }))
-}
-
-pub fn respond(member: TestClient, marks: [Mark]) { _ = member.send(saving(member, marks)) }
-
-pub fn withdraw_response(member: TestClient) {
-  saved_at = member.send(Server.responses.mine()).saved_at else panic("they haven't responded")
-  member.send(Server.responses.withdraw(Seen.of(saved_at)))
-}
-
-pub fn saved_marks(member: TestClient) -> List<Mark> {
-  saved = member.send(Server.responses.mine())
-  (saved.sheet.lines + saved.retired).filter_map(
-    line => some((line.name, try line.rating, line.points))
-  )
-}
 
 test "a new response replaces the old one completely, and nobody else's" {
   play(() => {
@@ -111,13 +75,6 @@ test "a save or a withdrawal that arrives late doesn't undo a newer response" {
 }
 
 // ## Through the page
-
-pub fn fill_in(tab: BrowserTab, marks: [Mark]) {
-  for (name, rating, points) in marks {
-    tab.click("{name}: {rating}, {rating_word(rating)}")
-    tab.type("Points for {name}", "{points}")
-  }
-}
 
 test "the form counts the points, and saves only when they come to twenty" with test_tabs {
   play(() => {

@@ -1,27 +1,12 @@
 import test_tabs { BrowserTab, css }
 import server/scenarios { TestClient, anonymous, becomes_true, wait }
-import ./account { joined, signed_in }
-import ./features { add_feature, retire }
+import ./helpers {
+  add_feature, feature_named, invited, joined, open_gym, respond, retire, signed_in, surveyed_gym,
+}
 import ./main { play }
-import ./people { invited }
-import ./responses { open_gym, respond }
+import ./people
 
 with scenarios
-
-// Three members respond. This returns the manager and Ann. Worked out by hand:
-//
-//              score               points   average
-//     Showers  10×4 + 8×2 = 56     18       2.0
-//     Hours    11×1       = 11     32       4.67
-//     Parking  4×2        =  8      9       4.0
-//     Music    1×4        =  4      1       1.33
-pub fn surveyed_gym() -> (TestClient, TestClient) {
-  (meg, ann) = (open_gym(), joined("ann"))
-  respond(ann, [("Showers", 1, 10), ("Parking", 3, 4), ("Music", 1, 0), ("Hours", 5, 6)])
-  respond(joined("bo"), [("Showers", 3, 8), ("Music", 1, 1), ("Hours", 4, 11)])
-  respond(joined("cy"), [("Parking", 5, 5), ("Music", 2, 0), ("Hours", 5, 15)])
-  (meg, ann)
-}
 
 test "everyone sees the same list, where the loudest gripe comes last" with test_tabs {
   play(() => {
@@ -154,7 +139,7 @@ test "pages that follow one feature each show their own part, until their member
     with test_tabs {
   play(() => {
     ((meg, ann), (di, di_id)) = (surveyed_gym(), invited("di"))
-    address: Text = "/results/{features.feature_named(meg, "Showers").id}"
+    address: Text = "/results/{feature_named(meg, "Showers").id}"
     (anns, dis) = (ann.open_tab(address), di.open_tab(address))
     retire(meg, "Showers")
     expect becomes_true(10s, () => anns.is_visible("Retired") and dis.is_visible("Retired"))

@@ -1,52 +1,20 @@
 import test_tabs { BrowserTab, css }
-import server/scenarios { TestClient, anonymous, kill, start, stored_rows, wait }
-import ./account { joined, signed_in }
-import ./features { add_feature, feature_named, post_stage, remove, rename, retire }
+import server/scenarios { anonymous, stored_rows, wait }
+import ./features
+import ./helpers {
+  Members, add_feature, feature_named, first_round, invited, post_stage, remove, rename, respond,
+  restart_if, retire, saved_marks, signed_in, start_round, starting, totals, withdraw_response,
+}
 import ./main { play, play_in }
-import ./people { invited }
-import ./responses { respond, saved_marks, withdraw_response }
 
 with scenarios
-
-pub fn starting(manager: TestClient) -> calls.ExportCall<()> {
-  Server.rounds.start_next(manager.send(Server.rounds.list()).open)
-}
-
-pub fn start_round(manager: TestClient) { manager.send(starting(manager)) }
-
-// Meg is the manager.
-pub data Members { meg: TestClient, ann: TestClient, bo: TestClient, cy: TestClient }
-
-// Three members respond in Round 1. Worked out by hand:
-//
-//              score                    per response
-//     Showers  12×4 + 10×3 + 5×3 = 93   31.0
-//     Parking  8×2 + 5×1 + 15×2  = 51   17.0
-//     Music    5×4               = 20    6.7
-pub fn first_round() -> Members {
-  (meg, ann, bo, cy) = (signed_in("meg"), joined("ann"), joined("bo"), joined("cy"))
-  for name in ["Showers", "Parking", "Music", "Sauna"] { _ = add_feature(meg, name) }
-  respond(ann, [("Showers", 1, 12), ("Parking", 3, 8)])
-  respond(bo, [("Showers", 2, 10), ("Parking", 4, 5), ("Music", 1, 5)])
-  respond(cy, [("Showers", 2, 5), ("Parking", 3, 15)])
-  Members { meg, ann, bo, cy }
-}
-
-// The response count, and then the scores on the repair list.
-pub fn totals(results: Results) -> (Int, List<Int>) {
-  (results.response_count, results.entries.map(it => it.tally.score))
-}
 
 test "a new round starts empty, keeps the old one's results, and changes no response" {
   play(() => {
     Members { meg, ann, .. } = first_round()
     (before, responses) = (ann.send(Server.results.all()), stored_rows("responses"))
     start_round(meg)
-    if each(false, true) {
-      kill()
-      start([])
-    }
-
+    restart_if(each(false, true))
     expect totals(before) == (3, [93, 51, 20, 0])
     expect responses.size == 3 and stored_rows("responses") == responses
     expect totals(ann.send(Server.results.all())) == (0, [0, 0, 0, 0])

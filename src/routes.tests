@@ -1,15 +1,14 @@
 // Runs generated actions on the real server and on a plain model of SPEC.md and NOTES.md, and
 // compares what everyone sees after each one. The model calls none of the server's code.
 import calls { Edit, Seen }
-import server/scenarios { TestClient, checkpoint, kill, start }
+import server/scenarios { TestClient, checkpoint }
 import ../share/scale { Points, Rating }
-import ./account { joined, signed_in }
-import ./features { Wording, add_feature, feature_named }
+import ./features { Wording }
+import ./helpers {
+  add_feature, feature_named, id_of, joined, mailed, reminded, restart_server, signed_in,
+}
 import ./main { play }
-import ./people { id_of }
-import ./reminders { mailed, reminded }
 import ./results { Results, RoundFigures }
-import ./rounds
 import ./sheet { Line, Sheet }
 import ./tally { Tally }
 
@@ -148,10 +147,7 @@ fn Model.take_step(edit self, clients: [TestClient], action: Action, new_name: T
       }
     }
     :remind(whom) => @remind(meg, whom)
-    :restart => {
-      kill()
-      start([])
-    }
+    :restart => restart_server()
   }
 }
 

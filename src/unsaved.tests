@@ -3,12 +3,14 @@ import calls { Seen }
 import test_tabs { BrowserTab, css, in_row }
 import server/scenarios { TestClient, wait }
 import ../share/scale { rating_word, ratings }
-import ./account { joined }
-import ./features { add_feature, feature_named, rename }
+import ./features
+import ./helpers {
+  Mark, add_feature, feature_named, fill_in, first_round, joined, open_gym, rename, respond,
+  saved_marks, totals, withdraw_response,
+}
 import ./main { play }
-import ./responses { Mark, fill_in, open_gym, respond, saved_marks, withdraw_response }
+import ./responses
 import ./results
-import ./rounds { first_round, totals }
 
 with scenarios, test_tabs
 
