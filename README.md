@@ -86,7 +86,7 @@ Starting a round sends no mail. On the People screen, a manager can choose "Remi
 
 **Only tested:**
 - Saving through lost replies, races and crashes, and starting a round through races and crashes. src/routes.tests also compares the whole server with a plain model, on generated actions.
-- That a request which is made again after an outage is carried out, and that success is reported only while it holds (src/asking_again.tests).
+- That a request which is made again after an outage is carried out, and that success is reported only while it holds (src/lost_replies.tests).
 - That "Remind everyone" reaches every active person, what a reminder says and who it's addressed to, refusing without mail settings, and sending through races, outages and crashes.
 - The list of rounds, a feature's page in a closed round, its history, and which earlier score it's compared with. Also that responses from before there were rounds open in Round 1.
 - No reply or refusal says who responded in any round, who said what, or which ratings go together, beyond what the totals show. That includes reminding. Visitors see no results. The compiler limits which functions can open a saved response, which exports can add them up, and which task can ask who has responded. Responses aren't anonymous to whoever runs the server.
@@ -94,7 +94,7 @@ Starting a round sends no mail. On the People screen, a manager can choose "Remi
 - That a removed manager's invitations lose their role. src/invitations.tests compares the roles with a plain model, and opens clubs that the release before saved.
 - The rest of accounts and invitations, and closing the club to newcomers. The compiler refuses the library's calls for setting someone else's password or address.
 - That a save stays cheap while a crowd watches the results, and after fifty rounds (test/crowd.mjs).
-- Stopping a Save once if the features or the member's saved answers have changed since they typed, even after a reload (src/unsaved.tests), or if the round changes while the form is open.
+- Stopping a Save once if the features or the member's saved answers have changed since they typed, even after a reload (src/stopped_save.tests), or if the round changes while the form is open.
 - Everything else on the page. That includes the averages, which it works out from the proved totals, and that one reads 3.5 or more just when its feature is liked. It also includes the chart, the purse, fitting a phone, the warning before a save drops a rating, and asking members to look or respond again.
 
 ## Stet's parts

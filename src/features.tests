@@ -1,3 +1,4 @@
+import tasks
 import test_tabs { css }
 import server/scenarios { anonymous, wait }
 import ./helpers {
@@ -222,4 +223,22 @@ test "two clashing names that are already saved can each be kept" {
   db.features.insert("b", state.Feature { name: "Opening  hours" })
   expect free_name(db, "b", "Opening  hours") == "Opening  hours"
   expect free_name(db, "b", "Opening hours") fails _
+}
+
+test "if a rating races with its feature's deletion, exactly one of them works" {
+  play(() => {
+    (meg, ann) = (open_gym(), joined("ann"))
+    rating = saving(ann, [("Music", 1, 20)])
+    deleting = Server.features.delete(Seen.of(feature_named(meg, "Music")))
+    simulate(only: [], () => {
+      replies = tasks.map_index(2, i => if i == 0 {
+        ann.post_call(rating)
+      } else {
+        meg.post_call(deleting)
+      })
+
+      expect replies.count(reply => reply.status() == 200) == 1
+      expect replies.all(reply => reply.status() < 500)
+    })
+  })
 }

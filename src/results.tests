@@ -1,7 +1,8 @@
 import test_tabs { BrowserTab, css }
 import server/scenarios { TestClient, anonymous, becomes_true, wait }
 import ./helpers {
-  add_feature, feature_named, invited, joined, open_gym, respond, retire, signed_in, surveyed_gym,
+  add_feature, feature_named, invited, joined, open_gym, respond, restart_server, retire, signed_in,
+  surveyed_gym,
 }
 import ./main { play }
 import ./people
@@ -62,6 +63,18 @@ test "a visitor can't see the results" {
     expect anonymous().send(Server.results.all()) fails e and e.kind is :signed_out
     id = add_feature(signed_in("meg"), "Sauna")
     expect anonymous().send(Server.results.one(id)) fails e and e.kind is :signed_out
+  })
+}
+
+test "neither disabling a critic nor a restart changes the results" {
+  play(() => {
+    ((meg, _), (di, di_id)) = (surveyed_gym(), invited("di"))
+    respond(di, [("Music", 1, 20)])
+    before = meg.send(Server.results.all())
+    meg.send(Server.people.set_disabled(di_id, true))
+    expect meg.send(Server.people.withdraw(di_id)) fails _
+    restart_server()
+    expect meg.send(Server.results.all()) == before and before.entries[0].tally.score == 84
   })
 }
 

@@ -1,9 +1,11 @@
+import tasks
 import test_tabs { BrowserTab, css }
 import server/scenarios { anonymous, stored_rows, wait }
 import ./features
 import ./helpers {
-  Members, add_feature, feature_named, first_round, invited, post_stage, remove, rename, respond,
-  restart_if, retire, saved_marks, signed_in, start_round, starting, totals, withdraw_response,
+  Members, add_feature, feature_named, first_round, invited, joined, post_stage, remove, rename,
+  respond, restart_if, retire, saved_marks, saving, signed_in, start_round, starting, totals,
+  withdraw_response,
 }
 import ./main { play, play_in }
 
@@ -88,6 +90,41 @@ test "a feature that has ratings in a closed round can be retired, but not renam
     retire(meg, "Music")
     rename(meg, "Sauna", "Steam room")
     remove(meg, "Steam room")
+  })
+}
+
+test "a save that races with a new round is in the closed one's totals, or is stopped" {
+  play(() => {
+    (meg, di) = (first_round().meg, joined("di"))
+    (rating, closing) = (saving(di, [("Sauna", 4, 20)]), starting(meg))
+    replies = simulate(only: [], () => tasks.map_index(3, i => {
+      if i == 0 { di.post_call(rating) } else { meg.post_call(closing) }
+    }))
+
+    expect replies[1..].count(reply => reply.status() == 200) == 1
+    closed = totals(meg.send(Server.rounds.one(1)).results)
+    if replies[0].status() == 200 {
+      expect closed == (4, [93, 51, 20, 20])
+    } else {
+      expect replies[0].contains("new_round") and saved_marks(di).is_empty()
+      expect closed == (3, [93, 51, 20, 0])
+    }
+
+    open = meg.send(Server.results.all())
+    expect open.round == 2 and open.response_count == 0
+  })
+}
+
+test "a crash as a round starts leaves the old one open or closed, and whole" {
+  play(() => {
+    meg = first_round().meg
+    (before, closing) = (meg.send(Server.results.all()), starting(meg))
+    reply = simulate(() => meg.post_call(closing))
+    open = meg.send(Server.results.all())
+    if reply.end is :status(200) or open != before {
+      expect open.round == 2 and open.response_count == 0
+      expect meg.send(Server.rounds.one(1)).results == before
+    }
   })
 }
 

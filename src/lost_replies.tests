@@ -1,12 +1,13 @@
-// Asking for the same thing again, after an outage has left the first try in doubt.
+// What the page does when a reply is lost or late: its own retries, what it then reports, and
+// asking for the same thing again while the first try is in doubt.
 import test_tabs { BrowserTab, css }
 import server/scenarios { TestClient, becomes_true, checkpoint, wait }
 import ./club
 import ./features
 import ./helpers {
   bring_back, confirm_everyone, feature_named, fill_in, first_round, id_of, joined, mailed,
-  name_club, post_stage, reminded, remove, rename, retire, saved_marks, start_round, totals,
-  withdraw_response,
+  name_club, open_gym, post_stage, reminded, remove, rename, retire, saved_marks, start_round,
+  totals, withdraw_response,
 }
 import ./main { play }
 import ./people
@@ -28,6 +29,19 @@ fn press_into_outage(tab: BrowserTab, target: Str) {
 }
 
 fn says_not_sent(tab: BrowserTab) -> Bool { tab.has_text(css("body"), "this one wasn't sent") }
+
+test "a response counts once, whatever the network does" {
+  play(() => {
+    (_, ann) = (open_gym(), joined("ann"))
+    tab = ann.open_tab("/respond")
+    fill_in(tab, [("Parking", 2, 20)])
+    tab.set_network(each(:lost_request(1), :lost_reply(1), :repeat(5s)))
+    tab.click("Save response")
+    wait(45s)
+    expect tab.texts(css(".repairs .score")) == ["60", "0", "0", "0"]
+    expect tab.has_text(css("main"), "1 response so far.")
+  })
+}
 
 test "after a lost reply, reminding everyone works in the next round, and for a newcomer" {
   play(() => {

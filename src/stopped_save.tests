@@ -1,20 +1,146 @@
-// A member's unsaved entries, when the features or her saved response change under them.
+// When a member's Save is stopped, since a round has started, or the features or her saved response
+// have changed under her unsaved entries.
 import calls { Seen }
 import test_tabs { BrowserTab, css, in_row }
 import server/scenarios { TestClient, wait }
 import ../share/scale { rating_word, ratings }
 import ./features
 import ./helpers {
-  Mark, add_feature, feature_named, fill_in, first_round, joined, open_gym, rename, respond,
-  saved_marks, totals, withdraw_response,
+  Mark, Members, add_feature, feature_named, fill_in, first_round, joined, open_gym, remove, rename,
+  respond, retire, saved_marks, start_round, totals, withdraw_response,
 }
 import ./main { play }
 import ./responses
 import ./results
+import ./rounds
 
 with scenarios, test_tabs
 
-const stop_notice = "That wasn't saved, because the features or your saved response have changed since you filled this in. Check it, and save again."
+const change_notice = "That wasn't saved, because the features or your saved response have changed since you filled this in. Check it, and save again."
+
+fn new_round_notice(round: Int) -> Text {
+  "That wasn't saved, because Round {round} has started. Your entries are still here. Save again to count them in it."
+}
+
+// ## A new round
+
+test "the first Save is stopped and keeps what was typed, and the second counts in the new round" {
+  (has_responded, page_has_heard, list_changes) =
+    (each(false, true), each(false, true), each(false, true))
+  play(() => {
+    Members { meg, ann, .. } = first_round()
+    member = if has_responded { ann } else { joined("di") }
+    (tab, saved) = (member.open_tab("/respond"), saved_marks(member))
+    fill_in(tab, [("Showers", 4, 11), ("Parking", 2, 9)])
+    if not page_has_heard {
+      tab.set_network(:late_request(2s))
+      tab.click("Save response")
+    }
+
+    start_round(meg)
+    if list_changes { _ = add_feature(meg, "Pool") }
+    wait(10s)
+    tab.set_network(:ok)
+    if page_has_heard { tab.click("Save response") }
+    expect tab.is_visible(new_round_notice(2)) and saved_marks(member) == saved
+    expect tab.is_checked("Showers: 4, Good") and tab.value("Points for Showers") == "11"
+
+    tab.click("Save response")
+    expect totals(meg.send(Server.results.all())) is (1, [27, 11, 0, ..])
+    expect totals(meg.send(Server.rounds.one(1)).results) == (3, [93, 51, 20, 0])
+  })
+}
+
+test "a form that wasn't touched is stopped too, and again by each new round" {
+  play(() => {
+    Members { meg, ann, bo, .. } = first_round()
+    tab = ann.open_tab("/respond")
+    for round in [2, 3] {
+      respond(bo, [("Music", 1, 20)])
+      start_round(meg)
+      wait(10s)
+      tab.click("Save response")
+      expect tab.is_visible(new_round_notice(round))
+      expect meg.send(Server.results.all()).response_count == 0
+    }
+
+    tab.click("Save response")
+    expect totals(meg.send(Server.results.all())) == (1, [48, 16, 0, 0])
+  })
+}
+
+test "a save whose reply was lost stays in its round, though it's sent again after the close" {
+  play(() => {
+    Members { meg, ann, .. } = first_round()
+    tab = ann.open_tab("/respond")
+    (is_changed, page_gives_up) = (each(false, true), each(false, true))
+    if is_changed { tab.click("Showers: 2, Poor") }
+    wait(1m)
+    saved_at = ann.send(Server.responses.mine()).saved_at
+    tab.set_network(:lost_reply(if page_gives_up { 1000 } else { 2 }))
+    tab.click("Save response")
+    expect ann.send(Server.responses.mine()).saved_at != saved_at and tab.address() == "/respond"
+    start_round(meg)
+    wait(2m)
+    tab.set_network(:ok)
+    wait(1m)
+    if page_gives_up { tab.click("Save response") }
+
+    // That press is a new Save, so the new round stops it.
+    expect tab.is_visible(if page_gives_up { new_round_notice(2) } else { "Respond again" })
+    expect meg.send(Server.results.all()).response_count == 0
+    expect totals(meg.send(Server.rounds.one(1)).results)
+      == (3, [if is_changed { 81 } else { 93 }, 51, 20, 0])
+
+    if page_gives_up {
+      // If Stet stopped that press for her saved value's change, it has yet to settle the lost one.
+      if is_changed {
+        tab.click("Save response")
+        expect tab.has_text(css("main"), "Your earlier try was saved, so this one wasn't sent.")
+      }
+
+      tab.click("Save response")
+      expect meg.send(Server.results.all()).response_count == 1
+    }
+  })
+}
+
+// ## A change while the form is open
+
+test "a member is told if a feature goes while they're rating it, and can still finish" {
+  play(() => {
+    (meg, ann) = (open_gym(), joined("ann"))
+    tab = ann.open_tab("/respond")
+    fill_in(tab, [("Showers", 2, 12), ("Music", 1, 8)])
+    if each(true, false) { retire(meg, "Music") } else { remove(meg, "Music") }
+    wait(3s)  // A page ignores keys for a moment after the field that was being typed in has gone.
+    expect tab.has_text(css("body"), "Music was taken off the list.")
+    expect tab.is_visible("8 points left to spend")
+
+    // The first press after someone else's change only asks her to look the form over.
+    tab.type("Points for Showers", "20")
+    tab.click("Save response")
+    expect tab.has_text(css("main"), "That wasn't saved") and saved_marks(ann).is_empty()
+    tab.click("Save response")
+    expect saved_marks(ann) == [("Showers", 2, 20)]
+  })
+}
+
+test "a rating isn't saved unseen under a feature's new name" {
+  play(() => {
+    (meg, ann) = (open_gym(), joined("ann"))
+    tab = ann.open_tab("/respond")
+    fill_in(tab, [("Music", 1, 20)])
+    tab.set_network(:late_request(2s))
+    tab.click("Save response")
+    rename(meg, "Music", "Towels")
+    wait(20s)
+    expect saved_marks(ann).is_empty()
+    expect tab.is_visible("Towels") and tab.has_text(css("main"), "changed")
+  })
+}
+
+// ## A change, and then a reload
 
 test "after a reload, a rating isn't saved unseen under a feature's new name" {
   play(() => {
@@ -25,7 +151,7 @@ test "after a reload, a rating isn't saved unseen under a feature's new name" {
     wait(5s)
     tab.reload()
     tab.click("Save response")
-    expect saved_marks(di).is_empty() and tab.is_visible(stop_notice)
+    expect saved_marks(di).is_empty() and tab.is_visible(change_notice)
     expect totals(meg.send(Server.results.all())) == (3, [93, 51, 20, 0])
 
     tab.click("Towels: don't use")
@@ -46,7 +172,7 @@ test "after a reload, the first Save works unless the features have changed" {
     tab.reload()
     if is_added {
       tab.click("Save response")
-      expect saved_marks(di).is_empty() and tab.is_visible(stop_notice)
+      expect saved_marks(di).is_empty() and tab.is_visible(change_notice)
     }
 
     tab.click("Save response")
@@ -65,7 +191,7 @@ test "after a reload, unsaved entries aren't mixed unseen with another device's 
     tab.reload()
     tab.click("Save response")
     expect saved_marks(di) == [("Showers", 1, 10), ("Music", 2, 10)]
-    expect tab.is_visible(stop_notice)
+    expect tab.is_visible(change_notice)
   })
 }
 
