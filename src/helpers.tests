@@ -4,7 +4,7 @@
 // `Server.FILE.NAME(…)` makes the call that the page would. A client's `send` sends it and returns
 // the result, or fails as it would on the page. `post_call` returns the whole reply.
 import calls { Edit, ExportCall, Seen }
-import test_tabs { BrowserTab }
+import test_tabs { BrowserTab, css }
 import server/scenarios {
   Checkpoint, Reply, TestClient, anonymous, as_user, becomes_true, checkpoint, kill, last_as_reply,
   start, wait,
@@ -192,6 +192,17 @@ pub fn start_round(manager: TestClient) { manager.send(starting(manager)) }
 // The response count, and then the scores on the repair list.
 pub fn totals(results: Results) -> (Int, List<Int>) {
   (results.response_count, results.entries.map(it => it.tally.score))
+}
+
+// The name and the coordinates of the chart's one dot in this quarter.
+pub fn dot_in(tab: BrowserTab, quarter: Str) -> (Text, Text, Text) {
+  dot: Text = ".dot.verdict-{quarter}"
+  label = tab.texts(css("{dot} .label")).join(", ")
+  (label, position(tab, "{dot} circle", "cx"), position(tab, "{dot} circle", "cy"))
+}
+
+pub fn position(tab: BrowserTab, selector: Str, attribute: Str) -> Text {
+  (tab.attribute(css(selector), attribute)?.to_float() else panic("it isn't a number")).to_fixed(1)
 }
 
 // ## Reminders

@@ -1,3 +1,5 @@
+// Who may be reminded, and who is then mailed. reminder_buttons.tests has the People screen, and
+// reminder_mail.tests has the relay's faults.
 import tasks
 import server/scenarios { anonymous, checkpoint, set_peer, start, stored_rows, wait }
 import ./helpers {

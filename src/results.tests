@@ -1,8 +1,8 @@
-import test_tabs { BrowserTab, css }
+import test_tabs { css }
 import server/scenarios { TestClient, anonymous, becomes_true, wait }
 import ./helpers {
-  add_feature, feature_named, invited, joined, open_gym, respond, restart_server, retire, signed_in,
-  surveyed_gym,
+  add_feature, dot_in, feature_named, invited, joined, open_gym, position, respond, restart_server,
+  retire, signed_in, surveyed_gym,
 }
 import ./main { play }
 import ./people
@@ -76,33 +76,6 @@ test "neither disabling a critic nor a restart changes the results" {
     restart_server()
     expect meg.send(Server.results.all()) == before and before.entries[0].tally.score == 84
   })
-}
-
-// Ratings run from x = 70 to 438, so each is 92 wide. Points run from 0 at y = 370 to 40 at y = 42,
-// so each is 8.2 high.
-test "the chart puts each feature at its average rating and its points" with test_tabs {
-  play(() => {
-    tab = surveyed_gym().1.open_tab("/")
-    expect tab.texts(css(".axes .points")) == ["0", "10", "20", "30", "40"]
-    expect dot_in(tab, "problem") == ("Showers", "162.0", "222.4")
-    expect dot_in(tab, "valued") == ("Hours", "407.3", "107.6")
-    expect dot_in(tab, "fine") == ("Parking", "346.0", "296.2")
-    expect dot_in(tab, "gripe") == ("Music", "100.7", "361.8")
-
-    // The quarters meet at a rating of 3.5, and at 60 / 4 = 15 points.
-    expect position(tab, ".quarter.verdict-fine rect", "x") == "300.0"
-    expect position(tab, ".quarter.verdict-fine rect", "y") == "247.0"
-  })
-}
-
-fn dot_in(tab: BrowserTab, quarter: Str) -> (Text, Text, Text) {
-  dot: Text = ".dot.verdict-{quarter}"
-  label = tab.texts(css("{dot} .label")).join(", ")
-  (label, position(tab, "{dot} circle", "cx"), position(tab, "{dot} circle", "cy"))
-}
-
-fn position(tab: BrowserTab, selector: Str, attribute: Str) -> Text {
-  (tab.attribute(css(selector), attribute)?.to_float() else panic("it isn't a number")).to_fixed(1)
 }
 
 test "a feature's page shows the sum behind its score, and the reader's own part" with test_tabs {

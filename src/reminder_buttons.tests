@@ -1,4 +1,5 @@
-// Reminding from the People screen, whose rows are Ann, Bo, Cy, Di, Ed, Meg and Max.
+// "Remind" and "Remind everyone" on the People screen. Its rows are Ann, Bo, Cy, Di, Ed, Meg and
+// Max.
 import test_tabs { BrowserTab, css, open_tab }
 import server/scenarios { becomes_true, checkpoint, start }
 import ./helpers {

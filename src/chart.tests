@@ -1,11 +1,30 @@
-// Which dot each name on the chart is beside.
+// Where the chart's dots are on the page, and which one each name is beside.
 import test_tabs { BoundingBox, css }
 import server/scenarios
 import ../share/scale { Points, Rating }
-import ./helpers { Mark, add_feature, joined, respond, signed_in, start_round }
+import ./helpers {
+  Mark, add_feature, dot_in, joined, position, respond, signed_in, start_round, surveyed_gym,
+}
 import ./main { play }
 
 with scenarios, test_tabs
+
+// Ratings run from x = 70 to 438, so each is 92 wide. Points run from 0 at y = 370 to 40 at y = 42,
+// so each is 8.2 high.
+test "the chart puts each feature at its average rating and its points" {
+  play(() => {
+    tab = surveyed_gym().1.open_tab("/")
+    expect tab.texts(css(".axes .points")) == ["0", "10", "20", "30", "40"]
+    expect dot_in(tab, "problem") == ("Showers", "162.0", "222.4")
+    expect dot_in(tab, "valued") == ("Hours", "407.3", "107.6")
+    expect dot_in(tab, "fine") == ("Parking", "346.0", "296.2")
+    expect dot_in(tab, "gripe") == ("Music", "100.7", "361.8")
+
+    // The quarters meet at a rating of 3.5, and at 60 / 4 = 15 points.
+    expect position(tab, ".quarter.verdict-fine rect", "x") == "300.0"
+    expect position(tab, ".quarter.verdict-fine rect", "y") == "247.0"
+  })
+}
 
 test "a dot that's hidden behind another doesn't lend it its name" {
   play(() => {
