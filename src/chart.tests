@@ -26,6 +26,21 @@ test "the chart puts each feature at its average rating and its points" {
   })
 }
 
+test "a long name is cut short, and features with the same figures share a dot and its number" {
+  play(() => {
+    (meg, rooms) = (signed_in("meg"), "Changing rooms and lockers")
+    for name in [rooms, "Showers", "Sauna", "Pool"] { _ = add_feature(meg, name) }
+    respond(meg, [(rooms, 2, 12), ("Showers", 5, 2), ("Sauna", 3, 3), ("Pool", 3, 3)])
+    tab = meg.open_tab("/")
+    expect tab.texts(css(".repairs .score")) == ["36", "6", "6", "0"]
+    expect tab.texts(css(".repairs .place")) == ["1", "2", "2", "4"]
+
+    // The top of the list is drawn last.
+    expect tab.texts(css(".dot text"))
+      == ["4", "Showers", "2", "Sauna and 1 more", "1", "Changing rooms and l…"]
+  })
+}
+
 test "a dot that's hidden behind another doesn't lend it its name" {
   play(() => {
     meg = signed_in("meg")

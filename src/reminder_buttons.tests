@@ -1,10 +1,10 @@
 // "Remind" and "Remind everyone" on the People screen. Its rows are Ann, Bo, Cy, Di, Ed, Meg and
 // Max.
 import test_tabs { BrowserTab, css, open_tab }
-import server/scenarios { becomes_true, checkpoint, start }
+import server/scenarios { becomes_true, checkpoint, start, wait }
 import ./helpers {
-  Gym, accept, confirm_everyone, invited, mailed, mailed_code, reminded, respond, restart_server,
-  retire, second_round, sign_in_by_form, signed_in, start_round,
+  Gym, accept, confirm_everyone, first_round, invite, invited, joined, mailed, mailed_code,
+  reminded, respond, restart_server, retire, second_round, sign_in_by_form, signed_in, start_round,
 }
 import ./main { play }
 import ./results
@@ -134,5 +134,38 @@ test "a refusal gives its reason, and leaves every row as it was" {
     expect tab.texts(css("[role=alert]")).any(it => it.contains(reason))
     expect offers(tab) == untouched and not tab.is_visible("Everyone has been reminded.")
     expect mailed(since) == []
+  })
+}
+
+// ## Who counts as everyone, in a club of Ann, Bo, Cy, one more, and Meg
+
+test "someone who joins before a lost reply is asked for again keeps it from being a success" {
+  play(() => {
+    tab = first_round().meg.open_tab("/people")
+    tab.set_network(:lost_reply(1))
+    confirm_everyone(tab)
+    _ = joined("ed")
+    expect becomes_true(20s, () => tab.count(css(".toast")) > 0)
+    expect tab.has_text(css(".toast"), "Not everyone has been reminded")
+    expect not tab.is_visible("Everyone has been reminded.")
+    expect offers(tab) == "Reminded Reminded Reminded Remind Reminded"
+  })
+}
+
+test "an invitee isn't one of everyone, whether or not she's disabled" {
+  play(() => {
+    meg = first_round().meg
+    _ = invite(meg, "di", :member)
+    tab = meg.open_tab("/people")
+    for (choice, status) in [("Disable", "Disabled"), ("Enable", "Invited")] {
+      tab.click("Change di@example.com")
+      tab.click(choice)
+      expect tab.texts(css("td .status")) == ["Active", "Active", "Active", status, "Active"]
+      expect tab.count(css("td .status.success")) == 4
+      confirm_everyone(tab)
+      expect tab.is_visible("Everyone has been reminded.")
+      expect offers(tab) == "Reminded Reminded Reminded - Reminded"
+      wait(1m)
+    }
   })
 }

@@ -1,13 +1,13 @@
 // When a member's Save is stopped, since a round has started, or the features or her saved response
 // have changed under her unsaved entries.
-import calls { Seen }
+import calls { Edit, Seen }
 import test_tabs { BrowserTab, css, in_row }
 import server/scenarios { TestClient, wait }
 import ../share/scale { rating_word, ratings }
-import ./features
+import ./features { Wording }
 import ./helpers {
-  Mark, Members, add_feature, feature_named, fill_in, first_round, joined, open_gym, remove, rename,
-  respond, retire, saved_marks, start_round, totals, withdraw_response,
+  Mark, Members, add_feature, feature_named, fill_in, first_round, joined, open_gym, post_stage,
+  remove, rename, respond, retire, saved_marks, start_round, totals, withdraw_response,
 }
 import ./main { play }
 import ./responses
@@ -140,13 +140,34 @@ test "a rating isn't saved unseen under a feature's new name" {
   })
 }
 
-// ## A change, and then a reload
+// ## After a reload
+
+// Di has no response. Her entries would add 12×3 = 36 to Parking's score, and 8×4 = 32 to Sauna's.
+fn unsaved_form(di: TestClient) -> BrowserTab {
+  tab = di.open_tab("/respond")
+  fill_in(tab, [("Parking", 2, 12), ("Sauna", 1, 8)])
+  tab
+}
+
+fn repair_list(tab: BrowserTab) -> Text {
+  tab.texts(css(".repairs .name, .repairs .score")).join(" ")
+}
+
+fn shown_marks(tab: BrowserTab) -> List<(Text, Int, Int)> {
+  var marks = List<(Text, Int, Int)>()
+  for name in tab.texts(css(".line-title strong")) {
+    rating =
+      ratings.first_where(it => tab.is_checked("{name}: {it}, {rating_word(it)}")) else continue
+    marks.push((name, rating, tab.value("Points for {name}").to_int() else panic("it's a number")))
+  }
+
+  marks
+}
 
 test "after a reload, a rating isn't saved unseen under a feature's new name" {
   play(() => {
     (meg, di) = (first_round().meg, joined("di"))
-    tab = di.open_tab("/respond")
-    fill_in(tab, [("Parking", 2, 12), ("Sauna", 1, 8)])
+    tab = unsaved_form(di)
     rename(meg, "Sauna", "Towels")
     wait(5s)
     tab.reload()
@@ -164,8 +185,7 @@ test "after a reload, a rating isn't saved unseen under a feature's new name" {
 test "after a reload, the first Save works unless the features have changed" {
   play(() => {
     (meg, di) = (first_round().meg, joined("di"))
-    tab = di.open_tab("/respond")
-    fill_in(tab, [("Parking", 2, 12), ("Sauna", 1, 8)])
+    tab = unsaved_form(di)
     is_added = each(false, true)
     if is_added { _ = add_feature(meg, "Pool") }
     wait(5s)
@@ -192,6 +212,84 @@ test "after a reload, unsaved entries aren't mixed unseen with another device's 
     tab.click("Save response")
     expect saved_marks(di) == [("Showers", 1, 10), ("Music", 2, 10)]
     expect tab.is_visible(change_notice)
+  })
+}
+
+test "a new description and news of a repair stop no Save, with or without a reload" {
+  play(() => {
+    meg = first_round().meg
+    tab = unsaved_form(joined("di"))
+    sauna = feature_named(meg, "Sauna")
+    described = Wording { name: "Sauna", description: "Heat and benches" }
+    _ = meg.send(Server.features.reword(sauna.id, Edit.of(sauna.wording, described)))
+    post_stage(meg, "Parking", :fixed)
+    wait(5s)
+    if each(false, true) { tab.reload() }
+    tab.click("Save response")
+    expect repair_list(tab) == "Showers 93 Parking 87 Sauna 32 Music 20"
+  })
+}
+
+test "a round that started before a reload stops no Save" {
+  play(() => {
+    meg = first_round().meg
+    tab = unsaved_form(joined("di"))
+    start_round(meg)
+    wait(5s)
+    tab.reload()
+    expect shown_marks(tab) == [("Parking", 2, 12), ("Sauna", 1, 8)]
+    tab.click("Save response")
+    expect tab.is_visible("Round 2")
+    expect repair_list(tab) == "Parking 36 Sauna 32 Showers 0 Music 0"
+    expect totals(meg.send(Server.rounds.one(1)).results) == (3, [93, 51, 20, 0])
+  })
+}
+
+test "one stop gives both reasons, for a change before a reload and a round after it" {
+  play(() => {
+    (meg, di) = (first_round().meg, joined("di"))
+    tab = unsaved_form(di)
+    _ = add_feature(meg, "Pool")
+    wait(5s)
+    tab.reload()
+    start_round(meg)
+    wait(5s)
+    tab.click("Save response")
+    expect saved_marks(di).is_empty()
+    expect tab.texts(css(".stops .alert")) == [new_round_notice(2), change_notice]
+
+    tab.click("Save response")
+    expect tab.is_visible("Round 2")
+    expect repair_list(tab) == "Parking 36 Sauna 32 Showers 0 Music 0 Pool 0"
+  })
+}
+
+test "once she has been told of a change, another reload doesn't stop her again" {
+  play(() => {
+    (meg, di) = (first_round().meg, joined("di"))
+    tab = unsaved_form(di)
+    _ = add_feature(meg, "Pool")
+    wait(5s)
+    tab.reload()
+    tab.click("Save response")
+    expect saved_marks(di).is_empty() and tab.is_visible(change_notice)
+    tab.reload()
+    tab.click("Save response")
+    expect saved_marks(di) == [("Parking", 2, 12), ("Sauna", 1, 8)]
+  })
+}
+
+test "a change stops no Save once she has discarded the entries from before it" {
+  play(() => {
+    meg = first_round().meg
+    tab = unsaved_form(joined("di"))
+    rename(meg, "Sauna", "Towels")
+    wait(5s)
+    tab.reload()
+    tab.click("Discard")
+    fill_in(tab, [("Towels", 4, 20)])
+    tab.click("Save response")
+    expect repair_list(tab) == "Showers 93 Parking 51 Music 20 Towels 20"
   })
 }
 
@@ -234,17 +332,6 @@ fn Change.make(self, meg: TestClient, di: TestClient, id: Str) {
 // The names that she's asked about, in order, and what she has saved.
 fn standing(di: TestClient) -> (List<Text>, List<Mark>) {
   (di.send(Server.responses.mine()).sheet.lines.map(it => it.name), saved_marks(di))
-}
-
-fn shown_marks(tab: BrowserTab) -> List<(Text, Int, Int)> {
-  var marks = List<(Text, Int, Int)>()
-  for name in tab.texts(css(".line-title strong")) {
-    rating =
-      ratings.first_where(it => tab.is_checked("{name}: {it}, {rating_word(it)}")) else continue
-    marks.push((name, rating, tab.value("Points for {name}").to_int() else panic("it's a number")))
-  }
-
-  marks
 }
 
 test "a first Save goes through just if nothing has changed since she typed" (
