@@ -1,6 +1,7 @@
 // Runs a scene: the real main, on a simulated network, disk and clock. The other shared helpers are
 // in helpers.tests, and AGENTS.md says which file has each subject's tests.
 import server/scenarios { wait }
+import ./helpers  // So that `stet eval src/main.stet` can call them.
 
 // Starts the server, on a disk that has `files`, and runs a scene.
 fn play_on(files: [(Str, [u8])], scene: fn()) {
