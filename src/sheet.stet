@@ -7,8 +7,8 @@ import ./response { Answer, Response, has_no_repeats }
 // can't be saved for a feature that was renamed while the form was open.
 pub data Line { key feature_id: Text, name: Text, rating: Rating? = none, points: Points = 0 }
 
-// The server ignores `typed_over`, and always sends it blank. There the form notes what it showed
-// as the member typed, since only what's in a draft is kept with the entries through a reload.
+// The server ignores `typed_over`, and always sends it blank. It's for site/src/save_stop.stet, and
+// is here because only what's in a draft is kept with the entries through a reload.
 pub data Sheet { lines: List<Line>, typed_over: Text = "" }
 
 fn Line.answer(self) -> Answer? {
