@@ -12,6 +12,7 @@ import ./figures { Bar, VerdictBadge, average_text }
 import ./history { History }
 import ./layout { Shell }
 import ./repair_news { RepairNews }
+import ./response_status { response_status }
 
 view FeatureScreen(id: Text) at "/results/{id}" in Shell {
   live found = await Server.results.one(id)
@@ -19,7 +20,7 @@ view FeatureScreen(id: Text) at "/results/{id}" in Shell {
   live me = await Server.account.me()
 
   // A response from an earlier round adds nothing to these figures.
-  live own_line = if @mine.saved_round == @mine.open_round {
+  live own_line = if response_status(@mine) is :counted {
     (@mine.sheet.lines + @mine.retired).first_where(line => line.feature_id == id)
   } else {
     none

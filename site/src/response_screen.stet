@@ -14,13 +14,13 @@ import ../../src/sheet { Line, Sheet }
 import ./layout { Shell }
 import ./repair_news { is_fixed_since_rated }
 import ./response_fields { LineFields, Purse, has_refused_points, typed_points, zero_if_blank }
-import ./round_notices { earlier_round }
+import ./response_status { response_status }
 import ./save_stop { NoteTypedOver, SaveCheck, StopNotices, check_save, read_without_saving }
 
 view ResponseScreen() at "/respond" in Shell {
   live mine = await Server.responses.mine()
   live listed = await Server.features.list()
-  live earlier = earlier_round(@mine)
+  live status = response_status(@mine)
   var withdrawals = 0
 
   // Unsaved typing goes too, both from the form and from the device.
@@ -38,10 +38,10 @@ view ResponseScreen() at "/respond" in Shell {
       </p>
     </hgroup>
     if @mine.saved_at is some(saved_at) {
-      <SavedNote saved_at={saved_at} is_counted={@earlier is none} on.withdraw={blank_form()}/>
+      <SavedNote saved_at={saved_at} is_counted={@status is :counted} on.withdraw={blank_form()}/>
     }
   </header>
-  if @earlier is some(round) {
+  if @status is :from_earlier(round) {
     <p class="alert primary">
       "This is filled in from your response in Round {round}. It won't count in Round {@mine.open_round} until you save it."
     </p>
@@ -49,9 +49,9 @@ view ResponseScreen() at "/respond" in Shell {
   for line in @mine.retired {
     points = line.points.with_noun("point", "points")
     <p class="alert warning">
-      if @earlier is not none and line.points > 0 {
+      if @status is :from_earlier(_) and line.points > 0 {
         "{line.name} has been retired, so you can spend the {points} you gave it on something else."
-      } else if @earlier is not none {
+      } else if @status is :from_earlier(_) {
         "{line.name} has been retired, so saving will drop your rating of it."
       } else if line.points > 0 {
         "{line.name} has been retired. Your saved response still counts, but to save a new one you'll need to move the {points} you gave it."
@@ -94,16 +94,15 @@ view SavedNote(saved_at: Moment, is_counted: Bool, on.withdraw) {
 }
 
 fn show_whether_counted(mine: MyResponse) {
-  if mine.saved_round == mine.open_round {
-    toasts.show("Thank you. Your response is counted.", kind: :success)
-  } else if mine.saved_round is some(round) {
-    toasts.show(
+  match response_status(mine) {
+    :counted => toasts.show("Thank you. Your response is counted.", kind: :success)
+    :from_earlier(round) => toasts.show(
       "That was saved in Round {round}, which has since closed.",
       kind: :warning,
       duration: 15s,
     )
-  } else {
-    toasts.show("That was saved, but has since been withdrawn.", kind: :warning, duration: 15s)
+    :no_response =>
+      toasts.show("That was saved, but has since been withdrawn.", kind: :warning, duration: 15s)
   }
 }
 

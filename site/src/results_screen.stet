@@ -10,7 +10,8 @@ import ./highlights { Highlights }
 import ./layout { Shell }
 import ./per_response { comparison }
 import ./repair_news { RateAgainNotice, StageStatus }
-import ./round_notices { EarlyResultsNotice, NoResponsesYet, RespondAgainNotice, earlier_round }
+import ./response_status { response_status }
+import ./round_notices { EarlyResultsNotice, NoResponsesYet, RespondAgainNotice }
 
 view ResultsScreen() at "/" in Shell {
   live found = await Server.results.all()
@@ -28,12 +29,12 @@ view ResultsScreen() at "/" in Shell {
         </span>
       </p>
     </hgroup>
-    if earlier_round(@mine) is not none {
-      <a class="button primary" href="/respond">"Respond again"</a>
-    } else if @mine.saved_at is not none {
-      <a class="button" href="/respond">"Change your response"</a>
-    } else if not @found.entries.is_empty() {
-      <a class="button primary" href="/respond">"Spend your {budget} points"</a>
+    match response_status(@mine) {
+      :from_earlier(_) => <a class="button primary" href="/respond">"Respond again"</a>
+      :counted => <a class="button" href="/respond">"Change your response"</a>
+      :no_response => if not @found.entries.is_empty() {
+        <a class="button primary" href="/respond">"Spend your {budget} points"</a>
+      }
     }
   </header>
   <RespondAgainNotice mine={@mine}/>

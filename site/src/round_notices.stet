@@ -2,14 +2,10 @@
 import icons { Icon }
 import ../../src/responses { MyResponse }
 import ../../src/results { Results }
-
-// The round that the member's saved response is from, if that has closed.
-pub fn earlier_round(mine: MyResponse) -> Int? {
-  if mine.saved_round == mine.open_round { none } else { mine.saved_round }
-}
+import ./response_status { response_status }
 
 pub view RespondAgainNotice(mine: MyResponse) {
-  round = earlier_round(mine) else return
+  :from_earlier(round) = response_status(mine) else return
 
   <p class="alert primary">
     "Your response is from Round {round}. Please respond again, so that it counts in Round {mine.open_round}."
