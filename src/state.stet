@@ -89,16 +89,21 @@ pub RoundIndexes is store.Indexes<Int, ClosedRound> {
 // counts as given by every manager.
 pub type Sponsor = manager(id: Text) | every_manager
 
+// Someone is active once they've joined or accepted their invitation, unless they're disabled.
+fn active_member(accounts: members.Members, id: Str) -> members.Member? {
+  member = try accounts.get(id)
+  if member.invited or member.disabled { none } else { member }
+}
+
 pub fn is_active(accounts: members.Members, id: Str) -> Bool {
   claim result == (accounts.get(id)?.invited == false and accounts.get(id)?.disabled == false)
 
-  accounts.get(id) is some(member) and not member.invited and not member.disabled
+  active_member(accounts, id) is not none
 }
 
 // Someone who has only been invited isn't a manager yet.
 pub fn is_active_manager(accounts: members.Members, id: Str) -> Bool {
-  member = accounts.get(id) else return false
-  roles.with_rank(member.role) is :manager and not member.invited and not member.disabled
+  active_member(accounts, id) is some(member) and roles.with_rank(member.role) is :manager
 }
 
 pub type State {

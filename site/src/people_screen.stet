@@ -12,17 +12,26 @@ import ../../src/reminders
 import ../../src/roles { Role }
 import ./layout { Field, Shell }
 
+table Status | label: Str {
+  active   | "Active"
+  invited  | "Invited"
+  disabled | "Disabled"
+}
+
+fn status_of(person: Person) -> Status {
+  if person.is_disabled { :disabled } else if person.is_invited { :invited } else { :active }
+}
+
+fn is_active(person: Person) -> Bool { status_of(person) is :active }
+
+// `status` is only the label, which the table shows, sorts by and searches.
 data Line { person: Person, status: Text }
 
 Line is fields.Fields
 
-fn status_of(person: Person) -> Text {
-  if person.is_disabled { "Disabled" } else if person.is_invited { "Invited" } else { "Active" }
-}
-
 view PeopleScreen() at "/people" in Shell {
   live everyone = await Server.people.list()
-  live lines = @everyone.map(person => Line { person, status: status_of(person) })
+  live lines = @everyone.map(person => Line { person, status: status_of(person).label })
   live columns = [
     data_table.column("person.name", "Name"),
     data_table.column("person.email", "Email"),
@@ -43,7 +52,7 @@ view PeopleScreen() at "/people" in Shell {
       await Server.reminders.remind_everyone(_press: new_press())
 
       // The reply may have come late, after a new round had started or someone had joined.
-      if (await Server.people.list()).all(it => it.is_reminded or status_of(it) != "Active") {
+      if (await Server.people.list()).all(it => it.is_reminded or not is_active(it)) {
         toasts.show("Everyone has been reminded.", kind: :success)
       } else {
         toasts.show(
@@ -76,10 +85,10 @@ view PeopleScreen() at "/people" in Shell {
     <data_table.Table table={@table} label="People">
       view cell(line, field) {
         match field {
-          "status" => <span class="status" class.success={line.status == "Active"}>
+          "status" => <span class="status" class.success={is_active(line.person)}>
             {line.status}
           </span>
-          "reminder" => if line.status == "Active" or line.person.is_reminded {
+          "reminder" => if is_active(line.person) or line.person.is_reminded {
             <Reminder person={line.person}/>
           }
           "actions" => if line.person.may_change { <PersonMenu person={line.person}/> }
