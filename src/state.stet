@@ -226,125 +226,148 @@ pub State is saved_state.Stored {
   // This runs after every change, whichever mutation, job or sign-up made it. If a rule is broken,
   // nothing is saved.
   fn rules(before: State, after: State, edit tx: saved_state.Tx) {
-    // A new table won't compile until it's listed here. Give it a rule, or write `name: _`.
+    // A new table won't compile until it's listed here. Give it a rule below, if it needs one.
     State {
-      club,
-      names,
-      sponsors,
-      features,
-      responses,
-      closed_rounds,
-      reminders,
+      club: _,
+      names: _,
+      sponsors: _,
+      features: _,
+      responses: _,
+      closed_rounds: _,
+      reminders: _,
       mailed: _,
       mail_paused_until: _,
     } = after
 
-    is_manager = tx.role >= Role.manager.rank()
+    account_rules(before, after, edit tx)
+    settings_rules(before, after, edit tx)
+    feature_rules(before, after, edit tx)
+    response_rules(before, after, edit tx)
+    round_rules(before, after, edit tx)
+    reminder_rules(before, after, edit tx)
 
-    only_own_name = names.all_changes(before.names, (member_id, _, _) => member_id == tx.user_id)
-    kept_names =
-      tx.keeps_rule("only a manager can set someone else's name", only_own_name or is_manager)
-    proved require kept_names
-
-    // This reads every sponsor, since a change that removes a manager needn't touch their rows.
-    still_sponsored = sponsors.all().values().all(sponsor => match sponsor {
-      :manager(id) => is_active_manager(tx.members, id)
-      :every_manager => true
-    })
-
-    tx.guard_rule("an invitation's sponsor is still a manager", still_sponsored)
-
-    is_recorded = tx.members.new_roles().all(given => {
-      roles.with_rank(given.role) is not :manager
-        or tx.members.get(given.id)?.invited != true
-        or sponsors.get(given.id) == Sponsor.manager(tx.user_id)
-    })
-
-    tx.guard_rule("whoever makes an invitee a manager is their sponsor", is_recorded)
-
-    kept_club =
-      tx.keeps_rule("only a manager can change the settings", is_manager or club == before.club)
-    proved require kept_club
-
-    same_features = features.all_changes(before.features, (_, _, _) => false)
-    kept_features =
-      tx.keeps_rule("only a manager can change the features", is_manager or same_features)
-    proved require kept_features
-
-    only_own = responses.all_changes(before.responses, (member_id, _, stored) => {
-      member_id == tx.user_id and (stored is none or stored?.owner == member_id)
-    })
-
-    kept_own = tx.keeps_rule("nobody can change someone else's response", only_own)
-    proved require kept_own
-
-    only_listed = responses.all_changes(before.responses, (_, _, stored) => {
-      row = stored else return true
-      response = row.read(private_rows.read_as(row.owner)) else return false
-      response.answers.all(answer => after.is_asked_about(answer.feature_id))
-    })
-
-    kept_listed = tx.keeps_rule("a new response rates only current features", only_listed)
-    proved require kept_listed
-
-    same_meaning = features.all_changes(before.features, (id, old_feature, new_feature) => {
-      old_feature is none or old_feature?.name == new_feature?.name or not after.is_rated(id)
-    })
-
-    kept_meaning = tx.keeps_rule("a rated feature isn't renamed or deleted", same_meaning)
-    proved require kept_meaning
-
-    // The harm that those two rules are there to stop. Only tests skip the proof (package.stet).
+    // The harms that the rules on features, responses and rounds stop between them. Only tests skip
+    // the proof (package.stet).
     if not tx.skips_proof {
       proved require if before.has_every_rated_feature() { after.has_every_rated_feature() }
-    }
-
-    stays_closed = closed_rounds.all_old_rows(before.closed_rounds, _ => false)
-    kept_closed = tx.keeps_rule("a closed round never changes", stays_closed)
-    proved require kept_closed
-
-    may_close = closed_rounds.all_changes(before.closed_rounds, (round, old_row, _) => {
-      old_row is not none or (is_manager and round == before.open_round())
-    })
-
-    kept_closing = tx.keeps_rule("only a manager closes a round, and only the open one", may_close)
-    proved require kept_closing
-
-    is_same_round = after.open_round() == before.open_round()
-    same_responses = responses.all_changes(before.responses, (_, _, _) => false)
-    kept_responses =
-      tx.keeps_rule("starting a round changes no response", is_same_round or same_responses)
-    proved require kept_responses
-
-    in_open_round = responses.all_changes(before.responses, (_, _, stored) => {
-      row = stored else return true
-      row.read(private_rows.read_as(row.owner))?.round == before.open_round()
-    })
-
-    kept_round = tx.keeps_rule("a new response is in the open round", in_open_round)
-    proved require kept_round
-
-    may_remind = reminders.all_changes(before.reminders, (member_id, _, _) => {
-      is_manager and is_active(tx.members, member_id)
-    })
-
-    kept_reminding = tx.keeps_rule("only a manager reminds, and only an active account", may_remind)
-    proved require kept_reminding
-
-    stays_reminded =
-      reminders.all_changes(before.reminders, (_, _, round) => round == before.open_round())
-    kept_reminded = tx.keeps_rule("a reminder is for the open round, and stays", stays_reminded)
-    proved require kept_reminded
-
-    if not tx.skips_proof {
       proved require if before.has_no_response_ahead() { after.has_no_response_ahead() }
+    }
+  }
+}
 
-      // A round closes with exactly the results that were on show.
-      proved require every round: Int {
-        if before.closed_rounds.row(round) is none and closed_rounds.row(round) is some(closed) {
-          identical(closed.results, results.work_out(before))
-        }
+// ## The rules, by subject
+
+fn is_by_manager(tx: saved_state.Tx) -> Bool { tx.role >= Role.manager.rank() }
+
+fn account_rules(before: State, after: State, edit tx: saved_state.Tx) {
+  only_own_name =
+    after.names.all_changes(before.names, (member_id, _, _) => member_id == tx.user_id)
+  kept_names =
+    tx.keeps_rule("only a manager can set someone else's name", only_own_name or is_by_manager(tx))
+  proved require kept_names
+
+  // This reads every sponsor, since a change that removes a manager needn't touch their rows.
+  still_sponsored = after.sponsors.all().values().all(sponsor => match sponsor {
+    :manager(id) => is_active_manager(tx.members, id)
+    :every_manager => true
+  })
+
+  tx.guard_rule("an invitation's sponsor is still a manager", still_sponsored)
+
+  is_recorded = tx.members.new_roles().all(given => {
+    roles.with_rank(given.role) is not :manager
+      or tx.members.get(given.id)?.invited != true
+      or after.sponsors.get(given.id) == Sponsor.manager(tx.user_id)
+  })
+
+  tx.guard_rule("whoever makes an invitee a manager is their sponsor", is_recorded)
+}
+
+fn settings_rules(before: State, after: State, edit tx: saved_state.Tx) {
+  may_set = is_by_manager(tx) or after.club == before.club
+  kept_may_set = tx.keeps_rule("only a manager can change the settings", may_set)
+  proved require kept_may_set
+}
+
+fn feature_rules(before: State, after: State, edit tx: saved_state.Tx) {
+  may_change = after.features.all_changes(before.features, (_, _, _) => false) or is_by_manager(tx)
+  kept_may_change = tx.keeps_rule("only a manager can change the features", may_change)
+  proved require kept_may_change
+
+  same_meaning = after.features.all_changes(before.features, (id, old_feature, new_feature) => {
+    old_feature is none or old_feature?.name == new_feature?.name or not after.is_rated(id)
+  })
+
+  kept_same_meaning = tx.keeps_rule("a rated feature isn't renamed or deleted", same_meaning)
+  proved require kept_same_meaning
+}
+
+// This opens responses, so the claim in main.stet lets only `State.rules` call it.
+fn response_rules(before: State, after: State, edit tx: saved_state.Tx) {
+  only_own = after.responses.all_changes(before.responses, (member_id, _, stored) => {
+    member_id == tx.user_id and (stored is none or stored?.owner == member_id)
+  })
+
+  kept_only_own = tx.keeps_rule("nobody can change someone else's response", only_own)
+  proved require kept_only_own
+
+  only_listed = after.responses.all_changes(before.responses, (_, _, stored) => {
+    row = stored else return true
+    response = row.read(private_rows.read_as(row.owner)) else return false
+    response.answers.all(answer => after.is_asked_about(answer.feature_id))
+  })
+
+  kept_only_listed = tx.keeps_rule("a new response rates only current features", only_listed)
+  proved require kept_only_listed
+
+  in_open_round = after.responses.all_changes(before.responses, (_, _, stored) => {
+    row = stored else return true
+    row.read(private_rows.read_as(row.owner))?.round == before.open_round()
+  })
+
+  kept_in_open_round = tx.keeps_rule("a new response is in the open round", in_open_round)
+  proved require kept_in_open_round
+}
+
+fn round_rules(before: State, after: State, edit tx: saved_state.Tx) {
+  same_history = after.closed_rounds.all_old_rows(before.closed_rounds, _ => false)
+  kept_same_history = tx.keeps_rule("a closed round never changes", same_history)
+  proved require kept_same_history
+
+  may_close = after.closed_rounds.all_changes(before.closed_rounds, (round, old_row, _) => {
+    old_row is not none or (is_by_manager(tx) and round == before.open_round())
+  })
+
+  kept_may_close = tx.keeps_rule("only a manager closes a round, and only the open one", may_close)
+  proved require kept_may_close
+
+  is_same_round = after.open_round() == before.open_round()
+  same_responses = after.responses.all_changes(before.responses, (_, _, _) => false)
+  kept_same_responses =
+    tx.keeps_rule("starting a round changes no response", is_same_round or same_responses)
+  proved require kept_same_responses
+
+  // A round closes with exactly the results that were on show.
+  if not tx.skips_proof {
+    proved require every round: Int {
+      if before.closed_rounds.row(round) is none
+          and after.closed_rounds.row(round) is some(closed) {
+        identical(closed.results, results.work_out(before))
       }
     }
   }
+}
+
+fn reminder_rules(before: State, after: State, edit tx: saved_state.Tx) {
+  may_remind = after.reminders.all_changes(before.reminders, (member_id, _, _) => {
+    is_by_manager(tx) and is_active(tx.members, member_id)
+  })
+
+  kept_may_remind = tx.keeps_rule("only a manager reminds, and only an active account", may_remind)
+  proved require kept_may_remind
+
+  mark_stays =
+    after.reminders.all_changes(before.reminders, (_, _, round) => round == before.open_round())
+  kept_mark_stays = tx.keeps_rule("a reminder is for the open round, and stays", mark_stays)
+  proved require kept_mark_stays
 }
