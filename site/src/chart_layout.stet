@@ -80,6 +80,12 @@ pub type Anchor = start | middle | end
 
 // Earlier spots are drawn on top, and get first choice of where their label goes.
 pub fn place_dots(spots: [Spot], top_tick: Int) -> List<Dot> {
+  dots = merge_spots(spots, top_tick)
+  numbers = List.filled_by(dots.size, i => dots[i].legibility(on_top: dots[..i]))
+  with_labels(dots, numbers, spots)
+}
+
+fn merge_spots(spots: [Spot], top_tick: Int) -> List<Dot> {
   var dots = List<Dot>()
   for i, spot in spots {
     (x, y) = (x_of(spot.rating), y_of(F64(spot.points), top_tick))
@@ -90,32 +96,48 @@ pub fn place_dots(spots: [Spot], top_tick: Int) -> List<Dot> {
     }
   }
 
-  var taken = dots.map(dot => Area.around(dot.x, dot.y, 2.0 * dot_radius, 2.0 * dot_radius))
+  dots
+}
 
-  // A number that's partly covered may or may not be read, so its dot gets no name of its own, and
-  // other names keep away from it.
+// How much of a dot's number shows. It's `hidden` once its middle is covered. If only its edge is,
+// it's `doubtful`, since it may or may not be read.
+type Legibility = clear | doubtful | hidden
+
+fn Dot.legibility(self, on_top: [Dot]) -> Legibility {
+  number = @number_area()
+  if not is_covered(number, on_top) { return :clear }
+  if is_covered(number.middle(), on_top) { :hidden } else { :doubtful }
+}
+
+// Only a dot whose number is clear gets a label, and that keeps away from the doubtful ones too.
+fn with_labels(take dots: List<Dot>, numbers: [Legibility], spots: [Spot]) -> List<Dot> {
+  var taken = dots.map(dot => Area.around(dot.x, dot.y, 2.0 * dot_radius, 2.0 * dot_radius))
   var maybe_legible = List<Dot>()
   for i, dot in dots {
-    if not is_covered(dot.number_area().middle(), dots[..i]) { maybe_legible.push(dot) }
+    if numbers[i] is not :hidden { maybe_legible.push(dot) }
   }
 
-  for i in 0..dots.size {
+  for i, number in numbers {
+    if number is not :clear { continue }
     dot = copy dots[i]
-    if is_covered(dot.number_area(), dots[..i]) { continue }
-    rivals = maybe_legible.filter(it => it.spots != dot.spots)
     text = label_text(spots[dot.spots[0]].name, others: dot.spots.size - 1)
-    label = dot.possible_labels(text).first_where(it => {
-      area = it.area()
-      plot.contains(area)
-        and not taken.any(other => other.overlaps(area))
-        and is_nearest(dot, area, rivals)
-    }) else continue
-
+    rivals = maybe_legible.filter(it => it.spots != dot.spots)
+    label = dot.find_room(text, taken, rivals) else continue
     taken.push(label.area())
     dots[i].label = label
   }
 
   dots
+}
+
+// The first label that's inside the plot, covers nothing, and can't be taken for a rival's.
+fn Dot.find_room(self, text: Str, taken: [Area], rivals: [Dot]) -> Label? {
+  @possible_labels(text).first_where(label => {
+    area = label.area()
+    plot.contains(area)
+      and not taken.any(other => other.overlaps(area))
+      and is_nearest(self, area, rivals)
+  })
 }
 
 // Its number is its place on the repair list, which is at most its position there.
