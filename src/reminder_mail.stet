@@ -45,35 +45,49 @@ pub fn send_queued() {
 
 // If this fails, it's called again later.
 fn send(mailer: Mailer, site_url: Href, reminder: Reminder) {
-  // An earlier try handed it over and never finished, as when the server stopped just then.
-  if is_mailed(database.state(), reminder) {
+  if was_cut_short(reminder) {
     record_doubt("its last try was cut short")
     return
   }
 
   if not is_wanted(database.state(), database.members(), reminder) { return }
   put_off_if_paused()
-  message = compose(mailer.sender, site_url, reminder)
+  verdict = offer_to_relay(mailer, site_url, reminder)
+  match verdict {
+    :done(_) => {}
+    :outcome_unknown(e) => record_doubt("{e}")
+    :retry(_) | :busy(_) | :give_up(_, _) => try_again_later(reminder, verdict)
+  }
+}
 
-  // The relay is sent the mail's last line only once that has been recorded. So a crash or a lost
-  // answer at that moment may lose the mail, but can't repeat it.
-  verdict = mail.try_send_smtp_if(mailer.relay, "", message, () => {
+// A try that ends either finishes the job or takes its hand-over back. So if one is on record as a
+// try begins, an earlier try never ended, as when the server stopped just then.
+fn was_cut_short(reminder: Reminder) -> Bool { is_mailed(database.state(), reminder) }
+
+// The relay is sent the mail's last line only once that has been recorded. So a crash or a lost
+// answer at that moment may lose the mail, but can't repeat it.
+fn offer_to_relay(mailer: Mailer, site_url: Href, reminder: Reminder) -> error.Verdict<Text> {
+  message = compose(mailer.sender, site_url, reminder)
+  mail.try_send_smtp_if(mailer.relay, "", message, () => {
     database.change(rules.no_caller(), (db, tx) => hand_over(edit db, tx.members, reminder, tx.now))
   })
+}
 
-  if verdict is :done(_) { return }
-  if verdict is :outcome_unknown(e) {
-    record_doubt("{e}")
-    return
-  }
+// For a mail that the relay certainly hasn't taken. This always fails, so that the job stays.
+fn try_again_later(reminder: Reminder, verdict: error.Verdict<Text>) {
+  undo_any_hand_over(reminder)
 
-  // The relay hasn't taken it, so it may be tried again.
-  if is_mailed(database.state(), reminder) {
-    database.change(rules.no_caller(), (db, _) => take_back(edit db, reminder))
-  }
-
+  // Another mail may have started a pause while this one was on its way, which `hand_over` obeys.
+  // This one then waits just for the pause to end, and not as if the relay had failed.
   put_off_if_paused()
   jobs.require_sent(verdict)
+}
+
+// There's one only if the relay refused the mail after its last line. Asking first saves a change
+// for each try that didn't get that far, as in an outage.
+fn undo_any_hand_over(reminder: Reminder) {
+  if not is_mailed(database.state(), reminder) { return }
+  database.change(rules.no_caller(), (db, _) => take_back(edit db, reminder))
 }
 
 // The pause is saved before this try ends, so no other mail can take its place first.
@@ -94,6 +108,7 @@ fn put_off_if_paused() {
   if left > 0s { fail jobs.again_in(left) }
 }
 
+// Whether a hand-over of this reminder is on record. The relay may not have taken it.
 fn is_mailed(db: State, reminder: Reminder) -> Bool {
   db.mailed.get(reminder.member_id) == reminder.round
 }
