@@ -5,8 +5,8 @@ import site
 import ./layout { Layout }
 import ./account_screen
 import ./closed_screens
-import ./feature_screen
-import ./features_screen
+import ./feature_results_screen
+import ./manage_features_screen
 import ./people_screen
 import ./reset_screens
 import ./response_screen

@@ -2,9 +2,9 @@
 import icons { Icon }
 import locale
 import ../../src/rounds
-import ./feature_screen { FeatureFigures }
+import ./feature_figures { FeatureFigures }
 import ./layout { Shell }
-import ./results_screen { RetiredList, Standings }
+import ./standings { RetiredList, Standings }
 
 view ClosedRoundScreen(round: Int) at "/rounds/{round}" in Shell {
   live found = await Server.rounds.one(round)

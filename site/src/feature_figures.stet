@@ -1,35 +1,14 @@
-// One feature's results, with the sum that gives its score.
+// One feature's figures, with the sum that gives its score, for the open round or a closed one.
+// `closed_round` is none for the open one.
 import fields
 import icons { Icon }
 import extra/data_table
 import ../../share/scale { rating_word, top_mark }
-import ../../src/account
-import ../../src/responses
 import ../../src/results { Detail }
 import ../../src/sheet { Line }
 import ../../src/tally { Band }
 import ./figures { Bar, VerdictBadge, average_text }
-import ./history { History }
-import ./layout { Shell }
 import ./repair_news { RepairNews }
-import ./response_status { response_status }
-
-view FeatureScreen(id: Text) at "/results/{id}" in Shell {
-  live found = await Server.results.one(id)
-  live mine = await Server.responses.mine()
-  live me = await Server.account.me()
-
-  // A response from an earlier round adds nothing to these figures.
-  live own_line = if response_status(@mine) is :counted {
-    (@mine.sheet.lines + @mine.retired).first_where(line => line.feature_id == id)
-  } else {
-    none
-  }
-
-  <title>{@found.detail.feature.wording.name}</title>
-  <FeatureFigures detail={@found.detail} own_line={@own_line} may_post_news={@me.is_manager}/>
-  <History feature_id={id} history={@found.history} open_round={@mine.open_round}/>
-}
 
 pub view FeatureFigures(
   detail: Detail,

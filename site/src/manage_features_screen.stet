@@ -8,7 +8,7 @@ import ../../src/features { Feature, ManagedFeature }
 import ./feature_forms { FeatureEditor, NewFeatureForm, Suggestions }
 import ./layout { Shell }
 
-view FeaturesScreen() at "/features" in Shell {
+view ManageFeaturesScreen() at "/features" in Shell {
   live listed = await Server.features.manage()
 
   // A row stays where it was dropped while the move is being saved.
