@@ -13,9 +13,9 @@ import ../../src/roles { Role }
 import ./layout { Field, Shell }
 
 table Status | label: Str {
-  active   | "Active"
-  invited  | "Invited"
-  disabled | "Disabled"
+  active     | "Active"
+  invited    | "Invited"
+  disabled   | "Disabled"
 }
 
 fn status_of(person: Person) -> Status {
