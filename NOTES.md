@@ -1,7 +1,7 @@
 # Notes
 
 ## Open questions
-None.
+None. The owner has settled how labels and sponsors work, and the limits on retiring, descriptions, accounts, live totals and lost reminders that README.md warns managers of.
 
 ## Rules that always hold
 Who may see and do what:
@@ -43,7 +43,7 @@ These are the ones that neither SPEC.md nor README.md gives.
 Features:
 - Two features can't have the same name, whatever its case or spacing, even if one is retired. A name has up to 40 characters, and a description up to 140.
 - A retired feature can be brought back, with the ratings that it still has. A member's form warns them before a save drops their rating of one.
-- A manager can mark a repair planned, under way or fixed, with a note of up to 500 characters. Members who rated it before it was fixed are asked to look again, until they next save.
+- A manager can mark a repair planned, under way or fixed, with a note of up to 500 characters. That never changes a score. Members who rated it before it was fixed are asked to look again, until they next save.
 
 The response form:
 - Ratings are whole numbers. A rated feature may get no points, or all twenty.
@@ -55,14 +55,14 @@ The response form:
 
 Results:
 - A feature is *important* if it has some points, and at least an even share of those on current features. Its label is Real problem (important, not liked), Valued (both), Minor gripe (neither) or Doing fine (only liked).
-- Features with equal scores are listed in the manager's order.
+- Features with equal scores are listed in the manager's order, which the form follows too.
 - On the chart, every dot is at its exact figures, features with the same figures share one ("Sauna and 1 more"), and an unrated feature has none. A name is shown only if its dot's number can be read, and there's room for it nearer to that dot than to any other such dot.
 - A score per response is compared, as written, with the round just before, if the feature was rated and not retired when that closed. A closed round's list keeps its comparisons.
 - A feature's history has a row for each round in which it has ratings, newest first.
 - Results are called early while the open round has some responses, but fewer than half of the last round's.
 
 Reminders:
-- A mail is decided as it's about to go, and has the club's name at that moment. It's dropped for good if a try finds that its person has responded or is disabled, or that its round has closed. Until then it's tried again, even if the relay refuses it or the last feature is retired.
+- Each person gets a mail of their own, such as "Our club: have your say in Round 2", whose link signs nobody in. It's decided as it's about to go, and has the club's name at that moment. It's dropped for good if a try finds that its person has responded or is disabled, or that its round has closed. Until then it's tried again, even if the relay refuses it or the last feature is retired.
 - A row that reads "Reminded" goes on doing so while its account is disabled. Someone who was spared a mail has still had that round's reminder, even if they then withdraw their response.
 
 The rest:

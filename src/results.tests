@@ -1,8 +1,8 @@
-import test_tabs { css }
+import test_tabs { css, open_tab }
 import server/scenarios { TestClient, anonymous, becomes_true, wait }
 import ./helpers {
-  add_feature, dot_in, feature_named, invited, joined, open_gym, position, respond, restart_server,
-  retire, signed_in, surveyed_gym,
+  add_feature, dot_in, feature_named, fill_in, invited, join_by_form, joined, open_gym, position,
+  respond, restart_server, retire, signed_in, surveyed_gym,
 }
 import ./main { play }
 import ./people
@@ -29,6 +29,32 @@ test "everyone sees the same list, where the loudest gripe comes last" with test
       expect (tab.attribute(css(".verdict-valued .bar div"), "style") else "").contains("19%")
       expect tab.texts(css(".highlights .name")) == ["Showers", "Music", "Hours"]
       expect tab.is_visible("3 rated it poor or awful, but it has only 1 point")
+    }
+  })
+}
+
+test "the example in README.md gives the list that it shows" with test_tabs {
+  play(() => {
+    own = signed_in("meg").open_tab("/")
+    for step in ["List your features", "Add Showers", "Add Parking", "Add Music", "Respond"] {
+      own.click(step)
+    }
+
+    fill_in(own, [("Showers", 1, 12), ("Parking", 3, 8), ("Music", 1, 0)])
+    own.click("Save response")
+    anns = open_tab("/", browser: "private")
+    join_by_form(anns, "ann")
+    anns.click("Respond")
+    fill_in(anns, [("Showers", 2, 10), ("Parking", 4, 9), ("Music", 2, 1)])
+    anns.click("Save response")
+    wait(5s)
+    for tab in [own, anns] {
+      cells = tab.texts(css(".repairs :is(.place, .name, .verdict, .score, small)"))
+      expect cells.chunks(5).map(row => row.join("|")) == [
+        "1|Showers|Real problem|78|22 points · rated 1.5 by 2 members",
+        "2|Parking|Valued|25|17 points · rated 3.5 by 2 members",
+        "3|Music|Minor gripe|3|1 point · rated 1.5 by 2 members",
+      ]
     }
   })
 }
