@@ -2,6 +2,7 @@
 import calls { Edit }
 import drafts
 import editing { Draft }
+import form_state
 import router
 import widgets/dialog
 import widgets/relative_time { RelativeTime }
@@ -10,12 +11,12 @@ import ../../share/press { new_press }
 import ../../share/scale { budget }
 import ../../src/features { Feature }
 import ../../src/responses { MyResponse }
-import ../../src/sheet { Line, Sheet }
+import ../../src/sheet { Sheet }
 import ./layout { Shell }
 import ./repair_news { is_fixed_since_rated }
 import ./response_fields { LineFields, Purse, has_refused_points, typed_points, zero_if_blank }
 import ./response_status { response_status }
-import ./save_stop { NoteTypedOver, SaveCheck, StopNotices, check_save, read_without_saving }
+import ./save_stop { SaveCheck, StopNotices, check_save, note_typed_over, read_without_saving, version_of }
 
 view ResponseScreen() at "/respond" in Shell {
   live mine = await Server.responses.mine()
@@ -112,6 +113,14 @@ view ResponseForm(mine: MyResponse, listed: List<Feature>) {
   var check = SaveCheck { round: mine.open_round }
 
   live left = budget - @draft.lines.sum(typed_points)
+  live version = version_of(mine)
+  live is_edited = form_state.is_dirty("response")
+
+  task follow_typing {
+    restart on @draft, @is_edited, @version
+
+    note_typed_over(edit @draft, @is_edited, mine.sheet, @version)
+  }
 
   fn save(round: Int, change: Edit<Sheet>) {
     await Server.responses.save(round, change, _press: new_press()) catch refusal {
@@ -145,8 +154,22 @@ view ResponseForm(mine: MyResponse, listed: List<Feature>) {
     }
   >
     <drafts.Autosave name="response"/>
-    <NoteTypedOver form_id="response" draft={edit @draft} mine={mine}/>
-    <Lines lines={edit @draft.lines} left={@left} mine={mine} listed={listed}/>
+    <DropGoneLines draft={edit @draft} mine={mine}/>
+
+    // These stay here, since in a view of their own each entry would draw every row again.
+    <ul class="lines">
+      for i, line in @draft.lines {
+        feature = listed.first_where(it => it.id == line.feature_id.text())
+        <LineFields line={edit @draft.lines[i]} left={@left}>
+          if feature is some(found) {
+            <small class="muted">{found.wording.description}</small>
+            if is_fixed_since_rated(found, mine) {
+              <span class="badge success">"Fixed since you rated it"</span>
+            }
+          }
+        </LineFields>
+      }
+    </ul>
     <p class="muted">
       "Saving replaces your earlier response. Other people, including the manager, are only shown the totals. The totals change as soon as you save, so someone watching them could work out what you said."
     </p>
@@ -158,19 +181,19 @@ view ResponseForm(mine: MyResponse, listed: List<Feature>) {
   </form>
 }
 
-// A row for each current feature.
-view Lines(edit lines: Draft<List<Line>>, left: Int, mine: MyResponse, listed: List<Feature>) {
-  live gone = @lines
+// A draft keeps a row that's been edited, but one whose feature has gone could never be saved. So
+// this takes it out, and draws nothing.
+view DropGoneLines(edit draft: Draft<Sheet>, mine: MyResponse) {
+  live gone = @draft.lines
     .map(line => Text(line.feature_id.text()))
     .filter(id => not mine.sheet.lines.any(line => line.feature_id == id))
 
-  // A draft keeps a row that's been edited, but one whose feature has gone could never be saved.
-  task drop_gone_lines {
+  task drop {
     restart on @gone
 
     for id in copy @gone {
-      at = @lines.find_where(line => line.feature_id.text() == id) else continue
-      dropped = @lines.remove(at)
+      at = @draft.lines.find_where(line => line.feature_id.text() == id) else continue
+      dropped = @draft.lines.remove(at)
       toasts.show(
         "{dropped.name.text()} was taken off the list. Any points on it are yours to spend again.",
         kind: :warning,
@@ -178,18 +201,4 @@ view Lines(edit lines: Draft<List<Line>>, left: Int, mine: MyResponse, listed: L
       )
     }
   }
-
-  <ul class="lines">
-    for i, line in @lines {
-      feature = listed.first_where(it => it.id == line.feature_id.text())
-      <LineFields line={edit @lines[i]} left={left}>
-        if feature is some(found) {
-          <small class="muted">{found.wording.description}</small>
-          if is_fixed_since_rated(found, mine) {
-            <span class="badge success">"Fixed since you rated it"</span>
-          }
-        }
-      </LineFields>
-    }
-  </ul>
 }

@@ -9,7 +9,6 @@
 import calls { Edit }
 import codec
 import editing { Draft }
-import form_state
 import notices
 import sha256
 import ../../src/responses { MyResponse }
@@ -71,22 +70,15 @@ fn TypedOver.differs_from(self, version: Str) -> Bool {
   }
 }
 
-// Keeps the draft's note up to date as the member types. It draws nothing.
-pub view NoteTypedOver(form_id: Str, edit draft: Draft<Sheet>, mine: MyResponse) {
-  live version = version_of(mine)
-  live is_edited = form_state.is_dirty(form_id)
-
-  task note {
-    restart on @draft, @is_edited, @version
-
-    noted = typed_over(@draft)
-    if @draft.lines.value() == mine.sheet.lines {
-      set_typed_over(edit @draft, :nothing)
-    } else if @is_edited and noted is :nothing {
-      set_typed_over(edit @draft, :one(@version))
-    } else if @is_edited and noted.differs_from(@version) {
-      set_typed_over(edit @draft, :several)
-    }
+// Brings the draft's note up to date. `saved` is the sheet that the form now shows, at `version`.
+pub fn note_typed_over(edit draft: Draft<Sheet>, is_edited: Bool, saved: Sheet, version: Str) {
+  noted = typed_over(draft)
+  if draft.lines.value() == saved.lines {
+    set_typed_over(edit draft, :nothing)
+  } else if is_edited and noted is :nothing {
+    set_typed_over(edit draft, :one(version))
+  } else if is_edited and noted.differs_from(version) {
+    set_typed_over(edit draft, :several)
   }
 }
 
@@ -109,7 +101,7 @@ fn set_typed_over(edit draft: Draft<Sheet>, noted: TypedOver) {
 }
 
 // This changes whenever the list of features or the member's saved answers do.
-fn version_of(mine: MyResponse) -> Text {
+pub fn version_of(mine: MyResponse) -> Text {
   lines = (mine.sheet.lines + mine.retired).map(
     it => Text("{it.feature_id} {it.rating else 0} {it.points} {it.name}")
   )
