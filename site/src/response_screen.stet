@@ -16,7 +16,9 @@ import ./layout { Shell }
 import ./repair_news { is_fixed_since_rated }
 import ./response_fields { LineFields, Purse, has_refused_points, typed_points, zero_if_blank }
 import ./response_status { response_status }
-import ./save_stop { SaveCheck, StopNotices, check_save, note_typed_over, read_without_saving, version_of }
+import ./save_stop {
+  SaveCheck, StopNotices, check_save, note_typed_over, read_without_saving, version_of,
+}
 
 view ResponseScreen() at "/respond" in Shell {
   live mine = await Server.responses.mine()
